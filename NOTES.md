@@ -1,0 +1,25 @@
+# Notes
+
+## Open questions
+- **Who pays when a skill has become dearer?** Spent plus refunded points have to equal the original
+  spending, so a build can't draw on points that it had left unspent, or on a larger budget. Here the
+  original spending is one pool, which pays for skills in the current tree's order. So a dearer skill
+  uses up refunds first, and then crowds out skills at the end of the tree.
+- **Are lower-case codes valid?** Here they aren't, since a valid code has to encode back to the same
+  text. Nor are codes with spaces or dashes.
+
+## Rules that must always hold
+1. My code, decoded and encoded again in its own season, is the same text.
+2. No skill that carries over lacks its prerequisites, or breaks another rule of the current tree.
+3. My spent and refunded points add up to what I had spent, and the refund is never negative.
+4. A code with a bad check character is refused, so one typo never gives me another build.
+5. I never gain a rank that I didn't have, and I only lose one that can't be kept. I'm told why.
+6. The new code holds exactly the build that I'm shown.
+7. I'm shown nothing unless the old Python module agrees about both codes.
+
+## Other rules
+- The current season is the one with the highest number.
+- A skill is the same skill in two seasons if it has the same id, even if its name has changed.
+- If two of a build's skills have become rivals, the one that's earlier in the current tree is kept.
+- A missing prerequisite is never bought for the player, even if the refund would pay for it.
+- If the current budget is below the original spending, the excess counts as refunded.
