@@ -1,0 +1,65 @@
+// Every season's tree. They're read from the old module's own files when the program is built, so
+// the two can't drift apart, and a mistake in a tree stops the build.
+import json { Json }
+import ./tree { Cost, Points, Prerequisite, Rank, Skill, Tree }
+
+// A code picks its season out of this many. There's no season 0.
+pub const season_slots = 64
+
+// Season n is at position n - 1, and the last is the current one.
+pub type Seasons = List<Tree> where 1 <= it.size < season_slots
+
+const files = embed "../legacy/sharecodes/seasons/"
+
+pub const released: Seasons = read_seasons(files.map(((_, bytes)) => copy bytes)) catch e {
+  panic("a season's file is wrong: {e}")
+}
+
+data SeasonFile is Json { season: Int, name: Text, budget: Points, skills: List<SkillEntry> }
+
+data SkillEntry is Json {
+  id: Text,
+  name: Text,
+  max_rank: Rank,
+  cost: Cost,
+  requires: Map<Text, Rank> = Map(),
+  excludes: List<Text> = [],
+}
+
+type Mistake = repeated_id(Text) | not_an_earlier_skill(Text) | misnumbered(season: Int) | bad_count
+
+fn read_seasons(contents: [List<u8>]) -> Seasons {
+  var trees = List<Tree>()
+  for bytes in contents {
+    file = json.decode_strict<SeasonFile>(bytes)
+    if file.season != trees.size + 1 { fail Mistake.misnumbered(file.season) }
+    trees.push(Tree { name: file.name, budget: file.budget, skills: linked(file.skills) })
+  }
+
+  Seasons.of(trees) else fail Mistake.bad_count
+}
+
+// Replaces the ids that skills refer to with positions.
+fn linked(entries: [SkillEntry]) -> List<Skill> {
+  var skills = List<Skill>()
+  for entry in entries {
+    if skills.any(skill => skill.id == entry.id) { fail Mistake.repeated_id(entry.id) }
+    prerequisites =
+      entry.requires.map((id, rank) => Prerequisite { skill: position(skills, id), rank })
+    rivals = entry.excludes.map(id => position(skills, id))
+    skills.push(Skill {
+      id: entry.id,
+      name: entry.name,
+      max_rank: entry.max_rank,
+      cost: entry.cost,
+      prerequisites,
+      rivals,
+    })
+  }
+
+  skills
+}
+
+fn position(earlier: [Skill], id: Str) -> Size {
+  earlier.find_where(skill => skill.id == id) else fail Mistake.not_an_earlier_skill(id)
+}

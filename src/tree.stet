@@ -1,0 +1,79 @@
+// A season's skill tree, and the rules about which ranks it allows. Here `ranks` has a rank for
+// each skill in the tree's order, as far as they've been chosen, with 0 for a skill that isn't
+// taken.
+
+// These are wide enough for any game, and rule out overflow.
+pub type Rank = Int where 0 <= it <= 1000
+pub type Cost = Int where 1 <= it <= 1000
+pub type Points = Int where 0 <= it <= 1_000_000
+
+// `skill` is a position in the tree.
+pub data Prerequisite { skill: Size, rank: Rank }
+
+pub data Skill {
+  id: Text,  // This stays the same from season to season, though the name may not.
+  name: Text,
+  max_rank: Rank,
+  cost: Cost,  // Each rank costs this much.
+  prerequisites: List<Prerequisite> = [],
+  rivals: List<Size> = [],  // The positions of the skills that can't be taken with this one.
+}
+
+pub data Tree { name: Text, budget: Points, skills: List<Skill> } where is_well_formed(skills)
+
+// Each skill has its own id, and depends only on earlier ones. So one pass in order can decide
+// them.
+pub fn is_well_formed(skills: [Skill]) -> Bool {
+  every at in 0..skills.size {
+    skills[at].prerequisites.all(needed => needed.skill < at)
+      and skills[at].rivals.all(rival => rival < at)
+      and every earlier in 0..at { skills[earlier].id != skills[at].id }
+  }
+}
+
+pub spec fn Tree.price(self, ranks: [Rank]) -> Int {
+  range_list(0, min(ranks.size, @skills.size)).sum(at => ranks[at] * @skills[at].cost)
+}
+
+// Every skill that's taken is within its cap, has its prerequisites and has none of its rivals, and
+// the budget covers them all.
+pub spec fn Tree.allows(self, ranks: [Rank]) -> Bool {
+  ranks.size <= @skills.size
+    and @price(ranks) <= @budget
+    and every at in 0..ranks.size { @skills[at].allows(ranks[at], ranks[..at]) }
+}
+
+pub spec fn Skill.allows(self, rank: Int, earlier: [Rank]) -> Bool {
+  rank == 0 or (rank <= @max_rank and @is_open(earlier))
+}
+
+pub spec fn Skill.is_open(self, earlier: [Rank]) -> Bool {
+  every needed in @prerequisites {
+    needed.skill < earlier.size and earlier[needed.skill] >= needed.rank
+  } and every rival in @rivals { rival < earlier.size and earlier[rival] == 0 }
+}
+
+pub fn Tree.spent(self, ranks: [Rank]) -> Points {
+  proved require @allows(ranks)
+  claim result == @price(ranks)
+
+  var total = 0
+  for at, rank in ranks { total += rank * @skills[at].cost }
+  total
+}
+
+// Returns the highest rank that the next skill can have, if the whole build may cost `allowance`.
+pub fn Tree.highest_rank(self, earlier: [Rank], allowance: Points) -> Rank {
+  proved require earlier.size < @skills.size and @allows(earlier)
+  proved require @price(earlier) <= allowance
+  claim every rank: Rank {
+    (rank <= result)
+      == (@skills[earlier.size].allows(rank, earlier)
+        and @price(earlier) + rank * @skills[earlier.size].cost <= allowance)
+  }
+
+  skill = @skills[earlier.size]
+  if skill.prerequisites.any(needed => earlier[needed.skill] < needed.rank) { return 0 }
+  if skill.rivals.any(rival => earlier[rival] > 0) { return 0 }
+  min(skill.max_rank, (allowance - @spent(earlier)) / skill.cost)
+}
