@@ -102,10 +102,8 @@ pub fn write(take number: Nat) -> Text {
 pub fn read(text: Str) -> Nat {
   // A number has just one spelling, which is always accepted.
   claim if succeeds { text == spelled(result.value()) }
-  claim every number: Nat {
-    if number.value() > 0 and text == spelled(number.value()) {
-      succeeds and result.value() == number.value()
-    }
+  claim every number: Int {
+    if number > 0 and text == spelled(number) { succeeds and result.value() == number }
   }
 
   // **A bad check character is refused.**

@@ -1,13 +1,11 @@
 // Every season's tree. They're read from the old module's own files when the program is built, so
 // the two can't drift apart, and a mistake in a tree stops the build.
 import json { Json }
-import ./tree { Cost, Points, Prerequisite, Rank, Skill, Tree }
-
-// A code picks its season out of this many. There's no season 0.
-pub const season_slots = 64
+import ./tree { Cost, Points, Prerequisite, Rank, Season, Skill, Tree }
 
 // Season n is at position n - 1, and the last is the current one.
-pub type Seasons = List<Tree> where 1 <= it.size < season_slots
+pub type Seasons = List<Tree>
+  where it.size > 0 and every at in 0..it.size { it[at].season == at + 1 }
 
 const files = embed "../legacy/sharecodes/seasons/"
 
@@ -15,7 +13,7 @@ pub const released: Seasons = read_seasons(files.map(((_, bytes)) => copy bytes)
   panic("a season's file is wrong: {e}")
 }
 
-data SeasonFile is Json { season: Int, name: Text, budget: Points, skills: List<SkillEntry> }
+data SeasonFile is Json { season: Season, name: Text, budget: Points, skills: List<SkillEntry> }
 
 data SkillEntry is Json {
   id: Text,
@@ -26,17 +24,26 @@ data SkillEntry is Json {
   excludes: List<Text> = [],
 }
 
-type Mistake = repeated_id(Text) | not_an_earlier_skill(Text) | misnumbered(season: Int) | bad_count
+type Mistake =
+  | repeated_id(Text)
+  | not_an_earlier_skill(Text)
+  | misnumbered(season: Int)
+  | no_seasons
 
 fn read_seasons(contents: [List<u8>]) -> Seasons {
   var trees = List<Tree>()
   for bytes in contents {
     file = json.decode_strict<SeasonFile>(bytes)
     if file.season != trees.size + 1 { fail Mistake.misnumbered(file.season) }
-    trees.push(Tree { name: file.name, budget: file.budget, skills: linked(file.skills) })
+    trees.push(Tree {
+      season: file.season,
+      name: file.name,
+      budget: file.budget,
+      skills: linked(file.skills),
+    })
   }
 
-  Seasons.of(trees) else fail Mistake.bad_count
+  Seasons.of(trees) else fail Mistake.no_seasons
 }
 
 // Replaces the ids that skills refer to with positions.

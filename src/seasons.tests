@@ -26,7 +26,7 @@ test "a tree with a mistake is refused" {
 }
 
 test "seasons are numbered from 1, with no gaps" {
-  expect read_seasons([]) fails Mistake.bad_count
+  expect read_seasons([]) fails Mistake.no_seasons
   expect read_seasons([
     concat([`{"season":2,"name":"Test","budget":9,"skills":[]}`]),
   ]) fails Mistake.misnumbered(2)

@@ -2,6 +2,11 @@
 // each skill in the tree's order, as far as they've been chosen, with 0 for a skill that isn't
 // taken.
 
+// A code picks its season out of this many. There's no season 0.
+pub const season_slots = 64
+
+pub type Season = Int where 1 <= it < season_slots
+
 // These are wide enough for any game, and rule out overflow.
 pub type Rank = Int where 0 <= it <= 1000
 pub type Cost = Int where 1 <= it <= 1000
@@ -19,7 +24,8 @@ pub data Skill {
   rivals: List<Size> = [],  // The positions of the skills that can't be taken with this one.
 }
 
-pub data Tree { name: Text, budget: Points, skills: List<Skill> } where is_well_formed(skills)
+pub data Tree { season: Season, name: Text, budget: Points, skills: List<Skill> }
+  where is_well_formed(skills)
 
 // Each skill has its own id, and depends only on earlier ones. So one pass in order can decide
 // them.
@@ -62,10 +68,20 @@ pub fn Tree.spent(self, ranks: [Rank]) -> Points {
   total
 }
 
+// What `highest_rank` returns, for use in other spec functions.
+pub spec fn Tree.ceiling(self, earlier: [Rank], allowance: Int) -> Int {
+  claim result >= 0
+
+  skill = @skills.get(earlier.size) else return 0
+  if not skill.is_open(earlier) { return 0 }
+  min(skill.max_rank, max(allowance - @price(earlier), 0) / skill.cost)
+}
+
 // Returns the highest rank that the next skill can have, if the whole build may cost `allowance`.
 pub fn Tree.highest_rank(self, earlier: [Rank], allowance: Points) -> Rank {
   proved require earlier.size < @skills.size and @allows(earlier)
   proved require @price(earlier) <= allowance
+  claim result == @ceiling(earlier, allowance)
   claim every rank: Rank {
     (rank <= result)
       == (@skills[earlier.size].allows(rank, earlier)
@@ -76,4 +92,11 @@ pub fn Tree.highest_rank(self, earlier: [Rank], allowance: Points) -> Rank {
   if skill.prerequisites.any(needed => earlier[needed.skill] < needed.rank) { return 0 }
   if skill.rivals.any(rival => earlier[rival] > 0) { return 0 }
   min(skill.max_rank, (allowance - @spent(earlier)) / skill.cost)
+}
+
+// Ranks are allowed exactly when the earlier ones are, and the last is one of those left open.
+pub proof fn Tree.allows_one_more(self, earlier: [Rank], rank: Rank) {
+  require earlier.size < @skills.size
+  claim @price(earlier + [rank]) == @price(earlier) + rank * @skills[earlier.size].cost
+  claim @allows(earlier + [rank]) == (@allows(earlier) and rank <= @ceiling(earlier, @budget))
 }

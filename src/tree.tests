@@ -1,4 +1,5 @@
 const sample = Tree {
+  season: 1,
   name: "Sample",
   budget: 10,
   skills: [

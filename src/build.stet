@@ -1,0 +1,14 @@
+// A player's ranks in one season's tree.
+import ./tree { Points, Rank, Tree }
+
+pub type Build { pub readonly tree: Tree, pub readonly ranks: List<Rank> }
+  // **Every build obeys its tree,** whether it was decoded or carried over.
+  claim @ranks.size == @tree.skills.size and @tree.allows(@ranks)
+
+pub fn Build.new(take tree: Tree, take ranks: List<Rank>) -> Build {
+  proved require ranks.size == tree.skills.size and tree.allows(ranks)
+
+  Build { tree, ranks }
+}
+
+pub fn Build.spent(self) -> Points { @tree.spent(@ranks) }

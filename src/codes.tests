@@ -1,0 +1,42 @@
+import random
+import ./helpers { random_build, summary }
+import ./seasons { released }
+
+// The old module made these. If one fails after a tree was edited, that edit broke players' codes.
+test "codes are read against their own season" {
+  (code, season, skills) = each(
+    ("3N", 1, ""),
+    ("6C", 4, ""),
+    ("67H", 1, "vigor 2"),
+    ("5HM4YR", 1, "swordplay 3, parry 2, riposte 1"),
+    ("7NMHNCD", 2, "focus 2, tidecall 3, undertow 1"),
+    ("55ZXZ5N", 3, "vigor 1, smithing 5"),
+    ("3E5EVC4", 4, "tracking 2, beast_lore 3"),
+  )
+
+  build = decode(released, code)
+  expect build.tree.season == season and summary(build) == skills
+  expect encode(build) == code
+}
+
+test "a code can be wider than 64 bits" {
+  code = "4MBWJ7UDPAS8G84"
+  expect digits.read(code).bit_length() > 64
+  expect summary(decode(released, code))
+    .ends_with("snare 2, hawk_companion 2, haggling 1, smithing 2")
+  expect encode(decode(released, code)) == code
+}
+
+test "a well-spelled number that isn't a build is refused" {
+  expect decode(released, "79") fails NotABuild.unknown_season(5)
+  expect decode(released, "44D") fails NotABuild.unknown_season(0)
+  expect decode(released, "3222222222222222222222222222222N") fails NotABuild.too_many_choices(1)
+}
+
+test "any build reads back" (seed: u64) {
+  var rng = random.new(seed)
+  for tree in released {
+    build = random_build(tree, edit rng)
+    expect decode(released, encode(build)) == build
+  }
+}
