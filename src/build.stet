@@ -12,3 +12,15 @@ pub fn Build.new(take tree: Tree, take ranks: List<Rank>) -> Build {
 }
 
 pub fn Build.spent(self) -> Points { @tree.spent(@ranks) }
+
+// This is 0 for a skill that the tree doesn't have.
+pub fn Build.rank_of(self, id: Str) -> Rank {
+  claim every at, skill in @tree.skills {
+    if skill.id == id { result == @ranks[at] }
+  }
+
+  claim if every skill in @tree.skills { skill.id != id } { result == 0 }
+
+  at = @tree.position_of(id) else return 0
+  @ranks[at]
+}

@@ -1,6 +1,9 @@
 import random
 import ./build { Build }
-import ./tree { Rank, Tree }
+import ./codes
+import ./old_module { OldBuild, OldModule }
+import ./seasons { released }
+import ./tree { Prerequisite, Rank, Skill, Tree }
 
 // The skills that a build has taken, as in "vigor 2, focus 1".
 pub fn summary(build: Build) -> Text {
@@ -28,4 +31,30 @@ pub fn random_build(tree: Tree, edit rng: random.Rng) -> Build {
   }
 
   Build(tree, ranks)
+}
+
+// A small tree. Any two share most of their ids, but in another order and under other rules.
+pub fn random_tree(edit rng: random.Rng) -> Tree {
+  var ids: List<Text> = ["a", "b", "c", "d", "e", "f"]
+  rng.shuffle(edit ids)
+  var skills = List<Skill>()
+  for at, id in ids[..rng.below(ids.size + 1)] {
+    var skill = Skill { id, name: id, max_rank: 1 + rng.below(4), cost: 1 + rng.below(3) }
+    for earlier in 0..at {
+      match rng.below(8) {
+        0 => skill.prerequisites.push(Prerequisite { skill: earlier, rank: 1 + rng.below(2) })
+        1 => skill.rivals.push(earlier)
+        else => {}
+      }
+    }
+
+    skills.push(skill)
+  }
+
+  Tree { season: 1, name: "Random", budget: rng.below(25), skills }
+}
+
+// A build in a released season, from its skills' ids and ranks. The old module makes its code.
+pub fn build_in(season: Int, ranks: [(Text, Int)]) -> Build {
+  codes.decode(released, OldModule.encode(OldBuild { season, ranks: Map.of_pairs(ranks) }))
 }

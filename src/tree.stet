@@ -37,6 +37,8 @@ pub fn is_well_formed(skills: [Skill]) -> Bool {
   }
 }
 
+pub fn Tree.position_of(self, id: Str) -> Size? { @skills.find_where(skill => skill.id == id) }
+
 pub spec fn Tree.price(self, ranks: [Rank]) -> Int {
   range_list(0, min(ranks.size, @skills.size)).sum(at => ranks[at] * @skills[at].cost)
 }
@@ -99,4 +101,10 @@ pub proof fn Tree.allows_one_more(self, earlier: [Rank], rank: Rank) {
   require earlier.size < @skills.size
   claim @price(earlier + [rank]) == @price(earlier) + rank * @skills[earlier.size].cost
   claim @allows(earlier + [rank]) == (@allows(earlier) and rank <= @ceiling(earlier, @budget))
+}
+
+// The start of an allowed build is allowed too, and costs no more.
+pub proof fn Tree.allows_start(self, ranks: [Rank], size: Int) {
+  require @allows(ranks), 0 <= size <= ranks.size
+  claim @allows(ranks[..size]) and @price(ranks[..size]) <= @price(ranks)
 }

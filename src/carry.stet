@@ -1,0 +1,56 @@
+// Carries a build into another season's tree.
+import ./build { Build }
+import ./tree { Rank, Tree }
+
+// Goes through the new tree in order, and keeps as much of each skill as its rules and the
+// remaining points allow.
+pub fn carry(original: Build, tree: Tree) -> Build {
+  claim result.tree == tree
+
+  // **No skill lacks its prerequisites.**
+  claim every at, skill in tree.skills {
+    every needed in skill.prerequisites {
+      if result.ranks[at] > 0 { result.ranks[needed.skill] >= needed.rank }
+    }
+  }
+
+  // Nobody gains a point or a rank.
+  claim tree.price(result.ranks) <= original.tree.price(original.ranks)
+  claim every at, skill in tree.skills { result.ranks[at] <= original.rank_of(skill.id) }
+
+  // A rank is only lost if it can't be kept beside the skills before it.
+  claim every at, skill in tree.skills {
+    if result.ranks[at] < original.rank_of(skill.id) {
+      result.ranks[at]
+        == tree.ceiling(result.ranks[..at], min(original.tree.price(original.ranks), tree.budget))
+    }
+  }
+
+  // A build that's already in this tree loses nothing.
+  claim if tree == original.tree { result == original }
+
+  // Points that the player hadn't spent stay out of this.
+  points = min(original.spent(), tree.budget)
+  var ranks = List<Rank>()
+  for at, skill in tree.skills {
+    invariant ranks.size == at and tree.allows(ranks) and tree.price(ranks) <= points
+    invariant every done in 0..at {
+      ranks[done]
+        == min(original.rank_of(tree.skills[done].id), tree.ceiling(ranks[..done], points))
+    }
+
+    invariant if tree == original.tree { ranks == original.ranks[..at] }
+
+    rank = min(original.rank_of(skill.id), tree.highest_rank(ranks, points))
+    prove if tree == original.tree { rank == original.ranks[at] } by {
+      tree.allows_start(original.ranks, at + 1)
+      prove original.ranks[..at + 1] == ranks + [original.ranks[at]]
+      tree.allows_one_more(ranks, original.ranks[at])
+    }
+
+    proof tree.allows_one_more(ranks, rank)
+    ranks.push(rank)
+  }
+
+  Build(tree, ranks)
+}
