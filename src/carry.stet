@@ -15,14 +15,13 @@ pub fn carry(original: Build, tree: Tree) -> Build {
   }
 
   // Nobody gains a point or a rank.
-  claim tree.price(result.ranks) <= original.tree.price(original.ranks)
+  claim result.price() <= original.price()
   claim every at, skill in tree.skills { result.ranks[at] <= original.rank_of(skill.id) }
 
   // A rank is only lost if it can't be kept beside the skills before it.
   claim every at, skill in tree.skills {
     if result.ranks[at] < original.rank_of(skill.id) {
-      result.ranks[at]
-        == tree.ceiling(result.ranks[..at], min(original.tree.price(original.ranks), tree.budget))
+      result.ranks[at] == tree.ceiling(result.ranks[..at], min(original.price(), tree.budget))
     }
   }
 
