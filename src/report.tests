@@ -1,0 +1,74 @@
+import ./helpers { build_in }
+import ./seasons { released }
+
+fn report_on(season: Int, ranks: [(Text, Int)]) -> Text {
+  report(Migration(build_in(season, ranks), released[3]), "CODE")
+}
+
+test "every kind of change is explained" {
+  ranks: List<(Text, Int)> = [
+    ("focus", 3),
+    ("agility", 1),
+    ("luck", 5),
+    ("swordplay", 1),
+    ("parry", 1),
+    ("spark", 2),
+    ("fireball", 1),
+    ("frostbite", 2),
+    ("ice_armor", 1),
+    ("blink", 1),
+    ("tracking", 3),
+    ("wolf_companion", 1),
+  ]
+
+  expect report_on(1, ranks) == """
+    From season 1, First Light
+    Into season 4, The Long Night
+
+    Surviving skills:
+      Focus      rank 3 of 5  3 points
+      Agility    rank 1 of 5  1 point
+      Luck       rank 3 of 3  3 points
+      Swordplay  rank 1 of 5  1 point
+      Kindle     rank 2 of 5  2 points
+      Fireball   rank 1 of 5  3 points
+      Frostbite  rank 2 of 5  2 points
+      Tracking   rank 3 of 5  3 points
+
+    Changes:
+      Luck: down from rank 5 to 3, 2 points back
+        It now stops at rank 3.
+      Parry: lost at rank 1, 1 point back
+        It's no longer in the tree.
+      Spark: still rank 2
+        It's now called Kindle.
+      Fireball: still rank 1, for 1 point more
+        A rank now costs 3 points instead of 2.
+      Ice Armor: lost at rank 1, 1 point back
+        It can no longer be taken with Fireball.
+      Blink: lost at rank 1, 2 points back
+        It needs Agility at rank 3, and this build has rank 1.
+      Wolf Companion: lost at rank 1, 2 points back
+        It needs Beast Lore at rank 1, which this build lacks.
+
+    Originally spent: 25 points
+    Now spent: 18 points
+    Refunded: 7 points
+
+    New code: CODE
+
+    """
+}
+
+test "a build that runs out of points is told so" {
+  expect report_on(1, [("focus", 1), ("spark", 2), ("fireball", 3)]).contains("""
+    Fireball: down from rank 3 to 2
+        A rank now costs 3 points instead of 2.
+        The build's points ran out, at this season's costs.
+    """)
+}
+
+test "an empty build has nothing to list" {
+  expect report_on(2, [])
+    .contains("Surviving skills: none\n\nChanges: none\n\nOriginally spent: 0 points")
+}
