@@ -31,7 +31,8 @@ pub type Migration {
   claim @outcomes.sum(outcome => outcome.refund) >= 0
 
 pub fn Migration.new(original: Build, tree: Tree) -> Migration {
-  claim result.original == original and result.carried == carry(original, tree)
+  claim result.original == original and result.carried.tree == tree
+  claim result.carried == carry(original, tree)
 
   carried = carry(original, tree)
   var outcomes = List<Outcome>()

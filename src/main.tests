@@ -1,0 +1,74 @@
+// These run the real main with the real Python, except where `answer_next` stands in for it.
+import random
+import system { FakeEnv, FakeLog, FakeStdout }
+import ./helpers { random_build }
+import ./old_module { OldBuild, OldModule }
+
+with Env = FakeEnv.new(), Log = FakeLog.new(), Stdout, Console = FakeStdout.new()
+
+fn run_on(code: Str) -> u8 {
+  Env.arguments = [code]
+  main()
+}
+
+test "an old code is carried over, and the old module is asked about both codes" {
+  expect run_on("5HM4YR") == 0 and Log.lines.is_empty()
+  expect Stdout.out == """
+    From season 1, First Light
+    Into season 4, The Long Night
+
+    Surviving skills:
+      Swordplay  rank 3 of 5  3 points
+
+    Changes:
+      Parry: lost at rank 2, 2 points back
+        It's no longer in the tree.
+      Riposte: lost at rank 1, 2 points back
+        It needs Swordplay at rank 4, and this build has rank 3.
+
+    Originally spent: 7 points
+    Now spent: 3 points
+    Refunded: 4 points
+
+    New code: 34ERH6
+
+    """
+  expect OldModule.decode.calls.map(call => call.args.code) == ["5HM4YR", "34ERH6"]
+}
+
+test "a current code comes back as it was" (seed: u64) {
+  var rng = random.new(seed)
+  code = codes.encode(random_build(released[3], edit rng))
+  expect run_on(code) == 0
+  expect Stdout.out.contains("Changes: none\n")
+  expect Stdout.out.ends_with("Refunded: 0 points\n\nNew code: {code}\n")
+}
+
+test "a bad code is refused, with the reason" {
+  (code, message) = each(
+    ("5HM4YS", "the check character doesn't match, so look for a typo"),
+    ("5hm4yr", "a code has only the digits 2 to 9, and capital letters other than I, L and O"),
+    ("", "a code has at least two characters"),
+    ("267S", "no code starts with 2"),
+    ("79", "the code is for season 5, but only seasons 1 to 4 are known"),
+    ("3222222222222222222222222222222N", "the code has more choices than season 1's tree offers"),
+  )
+
+  expect run_on(code) == 1
+  expect Stdout.out.is_empty() and Log.lines == ["sharecode: {message}"]
+}
+
+test "nothing is printed if the old module disagrees about the given code" {
+  OldModule.decode.answer_next(OldBuild { season: 2, ranks: Map() })
+  expect run_on("3N") == 3 and Stdout.out.is_empty()
+  expect Log.lines == ["sharecode: the old module reads 3N as another build"]
+}
+
+test "nothing is printed if the old module disagrees about the new code" {
+  OldModule.encode.answer_next("3N")
+  OldModule.encode.answer_next("67H")
+  expect run_on("3N") == 3 and Stdout.out.is_empty()
+  expect Log.lines == ["sharecode: the old module writes 6C as 67H"]
+}
+
+test "a missing code is a mistake in the command line" { expect main() == 2 }

@@ -1,0 +1,39 @@
+#!/bin/sh
+# Runs the built program, $PROGRAM, with the Python module that's shipped beside it.
+set -eu
+
+# Runs the program, saves what it prints in the files out and err, and checks its exit code.
+expect_exit() {
+  expected=$1
+  shift
+  code=0
+  "$PROGRAM" "$@" > out 2> err || code=$?
+  [ "$code" = "$expected" ] || { echo "expected exit code $expected, but got $code: $(cat err)"; exit 1; }
+}
+
+# A large build from the first season is carried over, and its new code then carries over unchanged.
+expect_exit 0 DBVYVPC9Y6Q9ME
+grep -qx 'From season 1, First Light' out
+new_code=$(sed -n 's/^New code: //p' out)
+expect_exit 0 "$new_code"
+grep -qx 'Changes: none' out
+grep -qx "New code: $new_code" out
+
+expect_exit 1 DBVYVPC9Y6Q9MF
+grep -q 'check character' err
+test ! -s out
+
+expect_exit 1 "$(printf '67\377H')"
+expect_exit 2
+expect_exit 0 --help
+
+# This is about the longest argument that Linux passes. It's 31 to an even power, which names season 1,
+# and the power is a multiple of 30, which makes N its check character.
+expect_exit 1 "3$(head -c 131040 /dev/zero | tr '\0' 2)N"
+grep -q 'more choices' err
+
+if [ -w /dev/full ]; then
+  code=0
+  "$PROGRAM" 67H > /dev/full 2> err || code=$?
+  test "$code" = 4
+fi
