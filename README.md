@@ -1,4 +1,62 @@
 # sharecode
 
 Reads a player's character build share code against its own season's skill tree, and carries the
-build into the current one. The studio's old Python encoder and decoder is in legacy/sharecodes.
+build into the current one. It prints the skills that survive, what changed and why, the refunded
+points and a new code. It replaces the studio's old Python decoder, which it still asks about both codes.
+
+Build it with `stet build`, which needs Python 3.11 or later and a C compiler. Keep the folder
+main.foreign beside the program.
+
+    $ tmp/main 5HM4YR
+    From season 1, First Light
+    Into season 4, The Long Night
+
+    Surviving skills:
+      Swordplay  rank 3 of 5  3 points
+
+    Changes:
+      Parry: lost at rank 2, 2 points back
+        It's no longer in the tree.
+      Riposte: lost at rank 1, 2 points back
+        It needs Swordplay at rank 4, and this build has rank 3.
+
+    Originally spent: 7 points
+    Now spent: 3 points
+    Refunded: 4 points
+
+    New code: 34ERH6
+
+`DBVYVPC9Y6Q9ME` is a larger build to try. The exit code is 1 for a code that isn't valid, 2 for a
+wrong command line, 3 if the old module disagrees, and 4 if the output couldn't be written.
+
+## The old module and the seasons
+legacy/sharecodes is the old encoder and decoder, and its first comment describes the format. To make a code:
+
+    $ PYTHONPATH=legacy python3 -c 'import sharecodes; print(sharecodes.encode(1, {"vigor": 2}))'
+    67H
+
+Both programs take their trees from legacy/sharecodes/seasons. To start a season, add the next file,
+such as 05.json, and build again. A skill's `requires` and `excludes` can name only skills above it.
+Never change the rules or the order in a released tree, since that changes what its codes mean.
+
+## What's proved
+These hold for any trees, and not just the four here.
+- A valid code, decoded and encoded again, is the same text. Every build's code is accepted, and gives
+  that build, so the new code holds exactly the carried build.
+- A code with a bad check character is refused, as is a valid code with any one character replaced.
+- No carried skill lacks its prerequisites, is over its cap or is taken with a rival, and the build is
+  within the budget.
+- The points now spent and the skills' refunds add up to the original spending, and the total refund is
+  never negative.
+- No rank is gained. A skill only loses ranks if it's gone from the tree, or if the rules and the points
+  left by the skills before it allow no more. Every loss has a reason. A current build loses nothing.
+
+## What's checked on every run
+Before anything is printed, the old module has to read each of the two codes as the same build, and
+write that build as the same code. That the check can't be skipped is proved.
+
+## What's only tested
+- That the reasons given are the right ones, and that the report's text shows the right skills and numbers.
+- Reading the seasons' files, and putting a build in the form that the old module takes.
+- The Python module itself, and that both decoders refuse the same codes for the same reasons.
+- That swapping two neighboring characters is noticed.
