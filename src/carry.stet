@@ -43,7 +43,6 @@ pub fn carry(original: Build, tree: Tree) -> Build {
     rank = min(original.rank_of(skill.id), tree.highest_rank(ranks, points))
     prove if tree == original.tree { rank == original.ranks[at] } by {
       tree.allows_start(original.ranks, at + 1)
-      prove original.ranks[..at + 1] == ranks + [original.ranks[at]]
       tree.allows_one_more(ranks, original.ranks[at])
     }
 

@@ -53,7 +53,6 @@ pub fn decode(seasons: Seasons, code: Str) -> Build {
     invariant packed(tree, ranks, number.value()) == whole
 
     rank = take_digit(edit number, tree.highest_rank(ranks, tree.budget) + 1)
-    proof tree.allows_one_more(ranks, rank)
     ranks.push(rank)
   }
 
