@@ -20,6 +20,7 @@ Options is cli.Cli { code as "CODE" }
 
 fn run(code: Str) {
   // **All that's printed is a report whose two codes the old module has confirmed.**
+  claim never uses Stdout except [io.write_stdout]
   claim before io.write_stdout(text) {
     any report(_, _) returned written { text == written }
   }

@@ -34,6 +34,15 @@ pub fn Migration.new(original: Build, tree: Tree) -> Migration {
   claim result.original == original and result.carried.tree == tree
   claim result.carried == carry(original, tree)
 
+  // Each of the player's skills has its outcome, with a reason if it lost a rank.
+  claim result.outcomes.size == original.ranks.size
+  claim every at, outcome in result.outcomes {
+    outcome.before == original.tree.skills[at]
+      and outcome.had == original.ranks[at]
+      and outcome.kept == result.carried.rank_of(outcome.before.id)
+      and outcome.obstacles.is_empty() == (outcome.kept >= outcome.had)
+  }
+
   carried = carry(original, tree)
   var outcomes = List<Outcome>()
   for at, skill in original.tree.skills {
