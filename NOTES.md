@@ -16,6 +16,7 @@
 5. I never gain a rank that I didn't have, and I only lose one that can't be kept. I'm told why.
 6. The new code holds exactly the build that I'm shown.
 7. I'm shown nothing unless the old Python module agrees about both codes.
+8. My code means the same build for good, so a released tree's rules and order never change.
 
 ## Other rules
 - The current season is the one with the highest number.

@@ -38,6 +38,8 @@ legacy/sharecodes is the old encoder and decoder, and its first comment describe
 Both programs take their trees from legacy/sharecodes/seasons. To start a season, add the next file,
 such as 05.json, and build again. A skill's `requires` and `excludes` can name only skills above it.
 Never change the rules or the order in a released tree, since that changes what its codes mean.
+src/seasons.tests has a fingerprint of each tree, so such an edit fails the tests. A new season fails
+them too, until you add its fingerprint, which the failure shows.
 
 ## What's proved
 These hold for any trees, and not just the four here.

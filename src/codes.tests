@@ -10,6 +10,7 @@ test "codes are read against their own season" {
     ("67H", 1, "vigor 2"),
     ("5HM4YR", 1, "swordplay 3, parry 2, riposte 1"),
     ("7NMHNCD", 2, "focus 2, tidecall 3, undertow 1"),
+    ("Z7KPEH", 2, "vigor 1, agility 1, archery 2, harpoon 1, tracking 2"),
     ("55ZXZ5N", 3, "vigor 1, smithing 5"),
     ("3E5EVC4", 4, "tracking 2, beast_lore 3"),
   )
@@ -17,6 +18,19 @@ test "codes are read against their own season" {
   build = decode(released, code)
   expect build.tree.season == season and summary(build) == skills
   expect encode(build) == code
+}
+
+// These pin the part of the format in which the points that are left narrow the last choices.
+test "a code that spends its whole budget keeps its meaning" {
+  (code, last_skills) = each(
+    ("5Y2TWDFUHW", "wildfire 3, flame_blade 2, archery 1"),
+    ("DJD6WG55XG73", "tracking 5, hawk_companion 1, foraging 1"),
+    ("FCE7RDE6W", "wildfire 3, phoenix 1, blink 1"),
+    ("4HYX35RUYK76U", "volley 3, tracking 5, snare 2"),
+  )
+
+  build = decode(released, code)
+  expect build.spent() == build.tree.budget and summary(build).ends_with(last_skills)
 }
 
 test "a code can be wider than 64 bits" {

@@ -1,3 +1,6 @@
+import codec
+import sha256
+
 // Reads one season that has these skills.
 fn read_skills(skills: Str) -> Seasons {
   read_seasons([concat([`{"season":1,"name":"Test","budget":9,"skills":[`, skills, "]}"])])
@@ -30,4 +33,52 @@ test "seasons are numbered from 1, with no gaps" {
   expect read_seasons([
     concat([`{"season":2,"name":"Test","budget":9,"skills":[]}`]),
   ]) fails Mistake.misnumbered(2)
+}
+
+// A fingerprint of each released tree. These never change: if one stops matching, players' codes
+// have changed their meaning, so undo the edit and start a new season instead.
+const fingerprints: List<Text> = [
+  "20445c55cd9a52a7",
+  "88635e2d1fbf084f",
+  "32cfa211dfa6c599",
+  "b37c3a59674f8334",
+]
+
+// This covers all that decides what a code means. It leaves out the names, which are only shown.
+fn fingerprint(tree: Tree) -> Text {
+  var lines: List<Text> = ["budget {tree.budget}"]
+  for skill in tree.skills {
+    needs = skill.prerequisites.map(needed => "{tree.skills[needed.skill].id}:{needed.rank}")
+    rivals = skill.rivals.map(rival => copy tree.skills[rival].id)
+    links = "needs {needs.sorted().join(" ")}, rivals {rivals.sorted().join(" ")}"
+    lines.push("{skill.id}, cap {skill.max_rank}, cost {skill.cost}, {links}")
+  }
+
+  codec.hex(sha256.sha256(lines.join("\n"))[..8])
+}
+
+test "no released tree has changed, and a new season has its fingerprint added" {
+  expect released.map(tree => fingerprint(tree)) == fingerprints
+}
+
+type Edit = budget | order | removal | id | cap | cost | needed_rank | needed_skill | rival
+
+test "a fingerprint changes with any rule" {
+  tree = released[1]
+  skills = tree.skills
+  var edited = copy skills, budget = tree.budget
+  harpoon = position(skills, "harpoon")
+  match each(Edit.all) {
+    :budget => budget += 1
+    :order => edited.swap(skills.size - 2, skills.size - 1)
+    :removal => edited.truncate(skills.size - 1)
+    :id => edited[harpoon].id = "spear"
+    :cap => edited[harpoon].max_rank += 1
+    :cost => edited[harpoon].cost += 1
+    :needed_rank => edited[harpoon].prerequisites[0].rank += 1
+    :needed_skill => edited[harpoon].prerequisites[0].skill -= 1
+    :rival => edited[harpoon].rivals.push(position(skills, "luck"))
+  }
+
+  expect fingerprint(Tree { ..tree, budget, skills: edited }) != fingerprints[1]
 }
