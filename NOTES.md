@@ -13,7 +13,8 @@
 2. No skill that carries over lacks its prerequisites, or breaks another rule of the current tree.
 3. My spent and refunded points add up to what I had spent, and the refund is never negative.
 4. A code with a bad check character is refused, so one typo never gives me another build.
-5. I never gain a rank that I didn't have, and I only lose one that can't be kept. I'm told why.
+5. I never gain a rank that I didn't have, and I only lose one that can't be kept. I'm told every
+   reason why.
 6. The new code holds exactly the build that I'm shown.
 7. I'm shown nothing unless the old Python module agrees about both codes.
 8. My code means the same build for good, so a released tree's rules and order never change.
@@ -24,3 +25,4 @@
 - If two of a build's skills have become rivals, the one that's earlier in the current tree is kept.
 - A missing prerequisite is never bought for the player, even if the refund would pay for it.
 - If the current budget is below the original spending, the excess counts as refunded.
+- The points are only given as a reason for a loss if no other rule stops the skill's next rank.

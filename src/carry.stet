@@ -25,6 +25,14 @@ pub fn carry(original: Build, tree: Tree) -> Build {
     }
   }
 
+  // Points aren't refunded while they could buy back a lost rank that the rules allow.
+  claim every at, skill in tree.skills {
+    if result.ranks[at] < original.rank_of(skill.id)
+        and skill.allows(result.ranks[at] + 1, result.ranks[..at]) {
+      result.price() + skill.cost > min(original.price(), tree.budget)
+    }
+  }
+
   // A build that's already in this tree loses nothing.
   claim if tree == original.tree { result == original }
 

@@ -34,14 +34,17 @@ pub fn random_build(tree: Tree, edit rng: random.Rng) -> Build {
 }
 
 // A small tree. Any two share most of their ids, but in another order and under other rules.
+// Some have other names too, and no name is an id.
 pub fn random_tree(edit rng: random.Rng) -> Tree {
   var ids: List<Text> = ["a", "b", "c", "d", "e", "f"]
   rng.shuffle(edit ids)
+  sparseness = 3 + rng.below(6)
   var skills = List<Skill>()
   for at, id in ids[..rng.below(ids.size + 1)] {
-    var skill = Skill { id, name: id, max_rank: 1 + rng.below(4), cost: 1 + rng.below(3) }
+    name = if rng.below(4) == 0 { "Great {id.upper_ascii()}" } else { id.upper_ascii() }
+    var skill = Skill { id, name, max_rank: 1 + rng.below(4), cost: 1 + rng.below(3) }
     for earlier in 0..at {
-      match rng.below(8) {
+      match rng.below(sparseness) {
         0 => skill.prerequisites.push(Prerequisite { skill: earlier, rank: 1 + rng.below(2) })
         1 => skill.rivals.push(earlier)
         else => {}

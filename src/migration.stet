@@ -20,6 +20,29 @@ pub data Outcome {
   obstacles: List<Obstacle>,
 }
 
+// Whether this keeps the skill at a position of the carried build from the rank that it `had`.
+pub spec fn Obstacle.holds_back(self, carried: Build, at: Int, had: Int) -> Bool {
+  (skills, ranks) = (carried.tree.skills, carried.ranks)
+  skill = skills.get(at) else return false
+  match self {
+    :removed => false
+    :capped(max_rank) => max_rank == skill.max_rank and had > max_rank
+    :needs(name, needed, has) => has < needed and any each in skill.prerequisites {
+      skills[each.skill].name == name and each.rank == needed and ranks[each.skill] == has
+    }
+    :rival(name) => any rival in skill.rivals { skills[rival].name == name and ranks[rival] > 0 }
+    :out_of_points => skill.allows(ranks[at] + 1, ranks[..at])
+  }
+}
+
+pub spec fn Outcome.has_its_reasons(self, carried: Build) -> Bool {
+  if @kept >= @had { return @obstacles.is_empty() }
+  at = carried.tree.position_of(@before.id) else return @obstacles == [:removed]
+  every obstacle: Obstacle {
+    @obstacles.has(obstacle) == obstacle.holds_back(carried, at, @had)
+  }
+}
+
 // There's an outcome for each skill of the original tree, in its order.
 pub type Migration {
   pub readonly original: Build,
@@ -41,6 +64,17 @@ pub fn Migration.new(original: Build, tree: Tree) -> Migration {
       and outcome.had == original.ranks[at]
       and outcome.kept == result.carried.rank_of(outcome.before.id)
       and outcome.obstacles.is_empty() == (outcome.kept >= outcome.had)
+  }
+
+  // **Every reason for a loss is given, and no other.**
+  claim every outcome in result.outcomes { outcome.has_its_reasons(result.carried) }
+
+  // The points are only blamed if those that are left can't buy one more rank.
+  claim every outcome in result.outcomes {
+    if outcome.obstacles.has(:out_of_points) {
+      outcome.after is some(skill)
+        and result.carried.price() + skill.cost > min(original.price(), tree.budget)
+    }
   }
 
   carried = carry(original, tree)
@@ -69,6 +103,7 @@ fn outcome_of(before: Skill, had: Rank, carried: Build) -> Outcome {
 
   // Every lost rank has a reason.
   claim result.obstacles.is_empty() == (result.kept >= had)
+  claim result.has_its_reasons(carried)
 
   paid = had * before.cost
   at = carried.tree.position_of(before.id) else return Outcome {
@@ -96,22 +131,43 @@ fn outcome_of(before: Skill, had: Rank, carried: Build) -> Outcome {
 fn obstacles(carried: Build, at: Size, had: Rank) -> List<Obstacle> {
   proved require at < carried.ranks.size and carried.ranks[at] < had
   claim not result.is_empty()
+  claim every obstacle: Obstacle {
+    result.has(obstacle) == obstacle.holds_back(carried, at, had)
+  }
 
   skills = carried.tree.skills
   skill = skills[at]
   var found = List<Obstacle>()
   for needed in skill.prerequisites {
+    invariant every obstacle in found {
+      obstacle is :needs(_, _, _) and obstacle.holds_back(carried, at, had)
+    }
+
     has = carried.ranks[needed.skill]
     if has < needed.rank {
       found.push(:needs(skills[needed.skill].name, needed.rank, has))
     }
   }
 
-  for rival in skill.rivals {
+  for done, rival in skill.rivals {
+    invariant every each in skill.prerequisites {
+      has = carried.ranks[each.skill]
+      if has < each.rank { found.has(:needs(skills[each.skill].name, each.rank, has)) }
+    }
+
+    invariant every each in skill.rivals[..done] {
+      if carried.ranks[each] > 0 { found.has(:rival(skills[each].name)) }
+    }
+
+    invariant every obstacle in found {
+      obstacle is :needs(_, _, _) | :rival(_) and obstacle.holds_back(carried, at, had)
+    }
+
     if carried.ranks[rival] > 0 { found.push(:rival(skills[rival].name)) }
   }
 
   is_open = found.is_empty()
+  prove is_open == skill.is_open(carried.ranks[..at])
   if had > skill.max_rank { found.push(:capped(skill.max_rank)) }
 
   // Only the points can hold an open skill below its cap.

@@ -1,6 +1,7 @@
 import random
 import ./helpers { build_in, random_build, random_tree }
 import ./seasons { released }
+import ./tree { Prerequisite }
 
 // What becomes of the last of these skills in season 4.
 fn last_outcome(season: Int, ranks: [(Text, Int)]) -> (Int, Int, List<Obstacle>) {
@@ -37,6 +38,21 @@ test "a skill can be held back by its cap and by the points at once" {
     == (2, 3, [:capped(3), :out_of_points])
 }
 
+test "a skill with several obstacles is told of them all" {
+  skills = ["a", "b", "c", "d", "e"].map(id => {
+    Skill { id, name: id.upper_ascii(), max_rank: 3, cost: 1 }
+  })
+
+  var harder = copy skills
+  harder[4].max_rank = 2
+  harder[4].prerequisites = [Prerequisite { skill: 0, rank: 1 }, Prerequisite { skill: 1, rank: 2 }]
+  harder[4].rivals = [2, 3]
+  original = Build(Tree { season: 1, name: "Easy", budget: 9, skills }, [0, 1, 1, 1, 3])
+  migration = Migration(original, Tree { season: 2, name: "Hard", budget: 9, skills: harder })
+  expect migration.outcomes[4].obstacles
+    == [:needs("A", 1, 0), :needs("B", 2, 1), :rival("C"), :rival("D"), :capped(2)]
+}
+
 test "every reason that's given is true, between any two trees" (seed: u64) {
   var rng = random.new(seed)
   for _ in 0..20 {
@@ -51,7 +67,6 @@ test "every reason that's given is true, between any two trees" (seed: u64) {
   }
 }
 
-// A random tree's skills are named by their ids.
 fn is_true(obstacle: Obstacle, outcome: Outcome, migration: Migration) -> Bool {
   carried = migration.carried
   skills = carried.tree.skills
@@ -59,10 +74,10 @@ fn is_true(obstacle: Obstacle, outcome: Outcome, migration: Migration) -> Bool {
   match obstacle {
     :removed => false
     :capped(max_rank) => max_rank == skill.max_rank and max_rank < outcome.had
-    :needs(name, needed, has) => has < needed
-      and has == carried.rank_of(name)
-      and skill.prerequisites.any(each => skills[each.skill].id == name and each.rank == needed)
-    :rival(name) => carried.rank_of(name) > 0 and skill.rivals.any(each => skills[each].id == name)
+    :needs(name, needed, has) => has < needed and skill.prerequisites.any(each => {
+      skills[each.skill].name == name and each.rank == needed and carried.ranks[each.skill] == has
+    })
+    :rival(name) => skill.rivals.any(each => skills[each].name == name and carried.ranks[each] > 0)
     :out_of_points =>
       carried.spent() + skill.cost > min(migration.original.spent(), carried.tree.budget)
   }
