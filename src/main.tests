@@ -1,8 +1,10 @@
 // These run the real main with the real Python, except where `answer_next` stands in for it.
 import random
 import system { FakeEnv, FakeLog, FakeStdout }
+import ./carry { carry }
 import ./helpers { random_build }
 import ./old_module { OldBuild, OldModule }
+import ./player { expect_true_report }
 
 with Env = FakeEnv.new(), Log = FakeLog.new(), Stdout, Console = FakeStdout.new()
 
@@ -34,6 +36,21 @@ test "an old code is carried over, and the old module is asked about both codes"
 
     """
   expect OldModule.decode.calls.map(call => call.args.code) == ["5HM4YR", "34ERH6"]
+}
+
+test "any code's report shows the build that's in the new code" (seed: u64) {
+  var rng = random.new(seed)
+  for tree in released {
+    original = random_build(tree, edit rng)
+    Stdout.out.clear()
+    expect run_on(codes.encode(original)) == 0 and Log.lines.is_empty()
+
+    printed = Stdout.out.utf8_lossy()
+    (_, some(new_code)) = printed.trim_end().cut_text("New code: ") else panic("no new code")
+    in_new_code = codes.decode(released, new_code)
+    expect in_new_code == carry(original, released[released.size - 1])
+    expect_true_report(printed, original, in_new_code, new_code)
+  }
 }
 
 test "a current code comes back as it was" (seed: u64) {

@@ -1,5 +1,8 @@
-import ./helpers { build_in }
+import random
+import ./helpers { build_in, random_build, random_tree }
+import ./player { expect_true_report }
 import ./seasons { released }
+import ./tree { Skill }
 
 fn report_on(season: Int, ranks: [(Text, Int)]) -> Text {
   report(Migration(build_in(season, ranks), released[3]), "CODE")
@@ -71,4 +74,21 @@ test "a build that runs out of points is told so" {
 test "an empty build has nothing to list" {
   expect report_on(2, [])
     .contains("Surviving skills: none\n\nChanges: none\n\nOriginally spent: 0 points")
+}
+
+test "all that a report says is true, between any two trees" (seed: u64) {
+  var rng = random.new(seed)
+  for _ in 0..20 {
+    original = random_build(random_tree(edit rng), edit rng)
+    migration = Migration(original, random_tree(edit rng))
+    expect_true_report(report(migration, "CODE"), original, migration.carried, "CODE")
+  }
+}
+
+test "the largest ranks and costs are reported in full" {
+  skill = Skill { id: "might", name: "Might", max_rank: 1000, cost: 1000 }
+  tree = Tree { season: 1, name: "Vast", budget: 1_000_000, skills: [skill] }
+  original = Build(tree, [1000])
+  migration = Migration(original, Tree { ..tree, season: 63, budget: each(0, 1999, 1_000_000) })
+  expect_true_report(report(migration, "CODE"), original, migration.carried, "CODE")
 }
