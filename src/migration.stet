@@ -35,6 +35,16 @@ pub spec fn Obstacle.holds_back(self, carried: Build, at: Int, had: Int) -> Bool
   }
 }
 
+// Whether this has the skill and the rank of the carried build, and refunds what's no longer spent.
+pub spec fn Outcome.matches(self, carried: Build) -> Bool {
+  paid = @had * @before.cost
+  at = carried.tree.position_of(@before.id)
+    else return @after is none and @kept == 0 and @refund == paid
+
+  skill = carried.tree.skills[at]
+  @after == skill and @kept == carried.ranks[at] and @refund == paid - @kept * skill.cost
+}
+
 pub spec fn Outcome.has_its_reasons(self, carried: Build) -> Bool {
   if @kept >= @had { return @obstacles.is_empty() }
   at = carried.tree.position_of(@before.id) else return @obstacles == [:removed]
@@ -53,29 +63,33 @@ pub type Migration {
   claim @carried.price() + @outcomes.sum(outcome => outcome.refund) == @original.price()
   claim @outcomes.sum(outcome => outcome.refund) >= 0
 
-pub fn Migration.new(original: Build, tree: Tree) -> Migration {
-  claim result.original == original and result.carried.tree == tree
-  claim result.carried == carry(original, tree)
+  // Each of the player's skills has its outcome.
+  claim @outcomes.size == @original.ranks.size
+  claim every at, outcome in @outcomes {
+    outcome.before == @original.tree.skills[at] and outcome.had == @original.ranks[at]
+  }
 
-  // Each of the player's skills has its outcome, with a reason if it lost a rank.
-  claim result.outcomes.size == original.ranks.size
-  claim every at, outcome in result.outcomes {
-    outcome.before == original.tree.skills[at]
-      and outcome.had == original.ranks[at]
-      and outcome.kept == result.carried.rank_of(outcome.before.id)
-      and outcome.obstacles.is_empty() == (outcome.kept >= outcome.had)
+  claim every outcome in @outcomes {
+    outcome.kept == @carried.rank_of(outcome.before.id) and outcome.matches(@carried)
   }
 
   // **Every reason for a loss is given, and no other.**
-  claim every outcome in result.outcomes { outcome.has_its_reasons(result.carried) }
+  claim every outcome in @outcomes {
+    outcome.obstacles.is_empty() == (outcome.kept >= outcome.had)
+      and outcome.has_its_reasons(@carried)
+  }
 
   // The points are only blamed if those that are left can't buy one more rank.
-  claim every outcome in result.outcomes {
+  claim every outcome in @outcomes {
     if outcome.obstacles.has(:out_of_points) {
       outcome.after is some(skill)
-        and result.carried.price() + skill.cost > min(original.price(), tree.budget)
+        and @carried.price() + skill.cost > min(@original.price(), @carried.tree.budget)
     }
   }
+
+pub fn Migration.new(original: Build, tree: Tree) -> Migration {
+  claim result.original == original and result.carried.tree == tree
+  claim result.carried == carry(original, tree)
 
   carried = carry(original, tree)
   var outcomes = List<Outcome>()
@@ -100,6 +114,7 @@ pub fn Migration.refunded(self) -> Int {
 fn outcome_of(before: Skill, had: Rank, carried: Build) -> Outcome {
   claim result.before == before and result.had == had and result.kept == carried.rank_of(before.id)
   claim result.refund == had * before.cost - points_in(carried, [before])
+  claim result.matches(carried)
 
   // Every lost rank has a reason.
   claim result.obstacles.is_empty() == (result.kept >= had)
