@@ -73,6 +73,9 @@ pub type Migration {
     outcome.kept == @carried.rank_of(outcome.before.id) and outcome.matches(@carried)
   }
 
+  // No rank is gained.
+  claim every outcome in @outcomes { outcome.kept <= outcome.had }
+
   // **Every reason for a loss is given, and no other.**
   claim every outcome in @outcomes {
     outcome.obstacles.is_empty() == (outcome.kept >= outcome.had)

@@ -2,19 +2,49 @@
 import unicode
 import ./build { Build }
 import ./migration { Migration, Obstacle, Outcome }
-import ./tree { Tree }
+import ./tree { Skill, Tree }
 
 pub fn report(migration: Migration, new_code: Str) -> Text {
+  // **The totals that are shown add up, and the code that's shown is the new one.**
+  claim result.bytes.ends_with(
+    closing_lines(migration.original.price(), migration.carried.price(), new_code)
+  )
+
+  // It lists the carried build's skills, and what became of each of the player's own.
+  claim result.contains(surviving_skills(migration.carried))
+  claim result.contains(changes(migration.outcomes))
+
   (original, carried) = (migration.original, migration.carried)
   sections = [
     "From {title(original.tree)}\nInto {title(carried.tree)}\n",
     section("Surviving skills", surviving_skills(carried)),
-    section("Changes", migration.outcomes.map(outcome => change(outcome)).join("")),
-    "Originally spent: {points(original.spent())}\nNow spent: {points(carried.spent())}\nRefunded: {points(migration.refunded())}\n",
-    "New code: {new_code}\n",
+    section("Changes", changes(migration.outcomes)),
+    closing(migration, new_code),
   ]
 
   sections.join("\n")
+}
+
+fn closing(migration: Migration, new_code: Str) -> Text {
+  claim result == closing_lines(migration.original.price(), migration.carried.price(), new_code)
+
+  """
+    Originally spent: {points(migration.original.spent())}
+    Now spent: {points(migration.carried.spent())}
+    Refunded: {points(migration.refunded())}
+
+    New code: {new_code}
+
+    """
+}
+
+pub spec fn closing_lines(originally: Int, now: Int, new_code: [u8]) -> [u8] {
+  spending = "Originally spent: " + in_points(originally) + "\nNow spent: " + in_points(now)
+  spending + "\nRefunded: " + in_points(originally - now) + "\n\nNew code: " + new_code + "\n"
+}
+
+spec fn in_points(count: Int) -> [u8] {
+  decimal_with_commas(count) + if count == 1 { " point" } else { " points" }
 }
 
 fn title(tree: Tree) -> Text { "season {tree.season}, {tree.name}" }
@@ -24,7 +54,16 @@ fn section(heading: Str, lines: Str) -> Text {
   if lines.is_empty() { "{heading}: none\n" } else { "{heading}:\n{lines}" }
 }
 
-fn surviving_skills(build: Build) -> Text {
+fn surviving_skills(build: Build) -> Text { unicode.format_table(skill_rows(build), []) }
+
+fn skill_rows(build: Build) -> List<List<Text>> {
+  // **There's a row for each skill that's taken, and no other.**
+  spec taken = range_list(0, build.ranks.size).filter(at => build.ranks[at] > 0)
+  claim result.size == taken.size
+  claim every line, at in taken {
+    is_row_for(result[line], build.tree.skills[at], build.ranks[at])
+  }
+
   var rows = List<List<Text>>()
   for at, skill in build.tree.skills {
     rank = build.ranks[at]
@@ -33,17 +72,57 @@ fn surviving_skills(build: Build) -> Text {
     }
   }
 
-  unicode.format_table(rows, [])
+  rows
+}
+
+spec fn is_row_for(row: [Text], skill: Skill, rank: Int) -> Bool {
+  row.size == 3
+    and row[0] == "  " + skill.name
+    and row[1] == "rank " + signed_decimal(rank) + " of " + signed_decimal(skill.max_rank)
+    and row[2] == in_points(rank * skill.cost)
+}
+
+fn changes(outcomes: [Outcome]) -> Text {
+  claim every outcome in outcomes { result.contains(change(outcome)) }
+
+  outcomes.map(outcome => change(outcome)).join("")
 }
 
 // This is empty for a skill that wasn't taken, or that's just as it was.
 fn change(outcome: Outcome) -> Text {
+  claim if outcome.had > 0 {
+    every obstacle in outcome.obstacles { result.contains(explain(obstacle)) }
+  }
+
+  claim result.is_empty()
+    or result.starts_with("  " + outcome.before.name + ": " + headline(outcome))
+  claim result.is_empty() == not is_news(outcome)
+
   notes = new_terms(outcome) + outcome.obstacles.map(obstacle => explain(obstacle))
   if outcome.had == 0 or notes.is_empty() { return "" }
 
   var text = "  {outcome.before.name}: {headline(outcome)}\n"
-  for note in notes { text.add("    {note}\n") }
+  for at, note in notes {
+    invariant every done in notes[..at] { text.contains(done) }
+
+    text.add("    {note}\n")
+  }
+
   text
+}
+
+spec fn is_news(outcome: Outcome) -> Bool {
+  before = outcome.before
+  has_new_terms =
+    outcome.after is some(after) and (after.name != before.name or after.cost != before.cost)
+  outcome.had > 0 and (has_new_terms or outcome.obstacles.size > 0)
+}
+
+// **No rank or point is lost, and none is refunded, without a word.**
+pub proof fn every_change_is_news(migration: Migration) {
+  claim every outcome in migration.outcomes {
+    if outcome.kept < outcome.had or (outcome.had > 0 and outcome.refund != 0) { is_news(outcome) }
+  }
 }
 
 fn headline(outcome: Outcome) -> Text {
