@@ -22,6 +22,11 @@ pub fn confirm(code: Str, build: Build) {
 }
 
 fn as_old(build: Build) -> OldBuild {
+  // It has each skill that's taken, at its rank, and nothing else.
+  claim result.season == build.tree.season
+  claim every id: Text { (result.ranks.get(id) else 0) == build.rank_of(id) }
+  claim every _, rank in result.ranks { rank > 0 }
+
   var ranks = Map<Text, Int>()
   for at, rank in build.ranks {
     if rank > 0 { ranks[build.tree.skills[at].id] = rank }

@@ -4,6 +4,8 @@
 import cli
 import io
 import system
+import ./build { Build }
+import ./carry { carry }
 import ./codes { NotABuild, code_of }
 import ./cross_check { Disagreement, confirm }
 import ./digits { Misspelling }
@@ -18,6 +20,9 @@ data Options {
 
 Options is cli.Cli { code as "CODE" }
 
+// Apart from the help, only `run` prints, so no later feature can get around its claims.
+claim never uses Stdout except [run, cli.read, cli.report]
+
 fn run(code: Str) {
   // **All that's printed is a report whose two codes the old module has confirmed.**
   claim never uses Stdout except [io.write_stdout]
@@ -29,12 +34,21 @@ fn run(code: Str) {
     confirm(code, migration.original) returned _ and confirm(new_code, migration.carried) returned _
   }
 
+  // Every build's code gets as far as the old module, and success means that a report was printed.
+  claim every build: Build {
+    if released.has(build.tree) and code == code_of(build) { confirm(code, build) called }
+  }
+
+  claim if succeeds { io.write_stdout returned _ }
+
   // The report is about this code's build, and the new code holds what's carried into the last
   // season.
   claim before report(migration, new_code) {
-    code == code_of(migration.original)
+    released.has(migration.original.tree)
+      and code == code_of(migration.original)
       and new_code == code_of(migration.carried)
       and migration.carried.tree == released[released.size - 1]
+      and migration.carried == carry(migration.original, migration.carried.tree)
   }
 
   original = codes.decode(released, code)
@@ -73,6 +87,13 @@ fn complain(exit_code: u8, message: Str) -> u8 {
 }
 
 fn main() -> u8 {
+  // The code is taken just as it was typed.
+  claim before run(code) {
+    any cli.read<Options>(_, _, _, _, _) returned options { code == options.code }
+  }
+
+  claim if run failed _ { result != 0 }
+
   options = cli.read<Options>("sharecode") catch e { return cli.report(e) }
   run(options.code) catch e {
     return match e {

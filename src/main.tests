@@ -1,4 +1,5 @@
 // These run the real main with the real Python, except where `answer_next` stands in for it.
+import glue
 import random
 import system { FakeEnv, FakeLog, FakeStdout }
 import ./carry { carry }
@@ -86,6 +87,25 @@ test "nothing is printed if the old module disagrees about the new code" {
   OldModule.encode.answer_next("67H")
   expect run_on("3N") == 3 and Stdout.out.is_empty()
   expect Log.lines == ["sharecode: the old module writes 6C as 67H"]
+}
+
+test "nothing is printed if the old module fails at any of its four calls" {
+  failure = glue.LibraryError { message: "KeyError: 4" }
+  failing_call = each(0..4)
+  if failing_call >= 2 {
+    OldModule.decode.answer_next(OldBuild { season: 1, ranks: Map() })
+    OldModule.encode.answer_next("3N")
+  }
+
+  if failing_call % 2 == 0 {
+    OldModule.decode.answer_next(failure)
+  } else {
+    OldModule.encode.answer_next(failure)
+  }
+
+  code = if failing_call < 2 { "3N" } else { "6C" }
+  expect run_on("3N") == 3 and Stdout.out.is_empty()
+  expect Log.lines == ["sharecode: the old module refuses {code}: KeyError: 4"]
 }
 
 test "a missing code is a mistake in the command line" { expect main() == 2 }

@@ -37,3 +37,22 @@ if [ -w /dev/full ]; then
   "$PROGRAM" 67H > /dev/full 2> err || code=$?
   test "$code" = 4
 fi
+
+# The shipped Python really has a say. In a copy of the program, it gets another tree for season 2,
+# and then it goes missing.
+cp -R "$PROGRAM.foreign" main.foreign
+cp "$PROGRAM" main
+chmod -R u+w main.foreign
+PROGRAM=./main
+expect_exit 0 Z7KPEH
+
+shipped_tree=$(ls main.foreign/*/project/sharecodes/seasons/02.json)
+sed '/"id": "harpoon"/s/"max_rank": 3/"max_rank": 4/' "$shipped_tree" > edited.json
+mv edited.json "$shipped_tree"
+expect_exit 3 Z7KPEH
+grep -q 'reads Z7KPEH as another build' err
+test ! -s out
+
+rm -r main.foreign
+expect_exit 2 Z7KPEH
+test ! -s out
