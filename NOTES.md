@@ -1,6 +1,10 @@
 # Notes
 
 ## Open questions
+- **Should an extra or a missing character be caught too?** Rule 4 holds for a wrong character and for
+  swapped neighbors. But about one in 1,000 typos that add or drop a character gives another valid code,
+  as 5HM4YR (season 1) and 5HMG4YR (season 3) show. No decoder can refuse either, so closing this needs a
+  new format for new codes, with a length or a longer check.
 - **Who pays when a skill has become dearer?** Spent plus refunded points have to equal the original
   spending, so a build can't draw on points that it had left unspent, or on a larger budget. Here the
   original spending is one pool, which pays for skills in the current tree's order. So a dearer skill

@@ -54,3 +54,9 @@ test "any build reads back" (seed: u64) {
     expect decode(released, encode(build)) == build
   }
 }
+
+// The format can't prevent this, as NOTES.md says. Both codes are valid, so neither can be refused.
+test "an extra or a missing character can give another build" {
+  expect decode(released, "5HM4YR").tree.season == 1
+  expect decode(released, "5HMG4YR").tree.season == 3
+}

@@ -135,7 +135,7 @@ proof fn numerals_differ(a: Int, b: Int) {
   if a > 0 and b > 0 { numerals_differ(a / base, b / base) }
 }
 
-// **One typo never gives another code.**
+// **Replacing one character never gives another code.**
 pub proof fn one_typo_is_refused(good: Str, mistyped: Str, at: Int, typo: u8) {
   require 0 <= at < good.size, typo != good[at], mistyped == good.bytes.with_item_at(at, typo)
   claim if read(good) succeeds { read(mistyped) fails }
@@ -145,11 +145,25 @@ pub proof fn one_typo_is_refused(good: Str, mistyped: Str, at: Int, typo: u8) {
   }
 }
 
-proof fn one_typo_changes_the_checksum(text: [u8], at: Int, typo: u8) {
+pub proof fn one_typo_changes_the_checksum(text: [u8], at: Int, typo: u8) {
   require is_in_alphabet(text), is_in_alphabet([typo]), 0 <= at < text.size, typo != text[at]
   claim checksum(text.with_item_at(at, typo)) != checksum(text)
 
   if at < text.size - 1 {
     one_typo_changes_the_checksum(text[..text.size - 1], at, typo)
   }
+}
+
+// Swaps the character at this position with the one before it.
+pub spec fn swapped(text: [u8], at: Int) -> [u8] {
+  require 0 < at < text.size
+
+  text.with_item_at(at - 1, text[at]).with_item_at(at, text[at - 1])
+}
+
+pub proof fn a_swap_changes_the_checksum(text: [u8], at: Int) {
+  require is_in_alphabet(text), 0 < at < text.size, text[at - 1] != text[at]
+  claim checksum(swapped(text, at)) != checksum(text)
+
+  if at < text.size - 1 { a_swap_changes_the_checksum(text[..text.size - 1], at) }
 }
