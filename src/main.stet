@@ -1,6 +1,8 @@
 // sharecode CODE
 //
 // Reads a share code against its own season's tree, and carries its build into the current one.
+must only panic explicitly
+
 import cli
 import io
 import system

@@ -11,12 +11,15 @@ pub type Obstacle =
   | rival(name: Text)
   | out_of_points
 
+// What one skill's ranks can cost, either way.
+pub type Refund = Int where -1_000_000 <= it <= 1_000_000
+
 pub data Outcome {
   before: Skill,
   after: Skill?,
   had: Rank,
   kept: Rank,
-  refund: Int,  // This is negative if what's kept has become dearer.
+  refund: Refund,  // This is negative if what's kept has become dearer.
   obstacles: List<Obstacle>,
 }
 
@@ -110,8 +113,9 @@ pub fn Migration.new(original: Build, tree: Tree) -> Migration {
 
 pub fn Migration.refunded(self) -> Int {
   claim result >= 0 and @carried.price() + result == @original.price()
+  claim result == @outcomes.sum(outcome => outcome.refund)
 
-  @outcomes.sum(outcome => outcome.refund)
+  @original.spent() - @carried.spent()
 }
 
 fn outcome_of(before: Skill, had: Rank, carried: Build) -> Outcome {

@@ -1,7 +1,7 @@
 // Every season's tree. They're read from the old module's own files when the program is built, so
 // the two can't drift apart, and a mistake in a tree stops the build.
 import json { Json }
-import ./tree { Cost, Points, Prerequisite, Rank, Season, Skill, Tree }
+import ./tree { Cost, Points, Prerequisite, Rank, Season, Skill, Tree, is_well_formed }
 
 // Season n is at position n - 1, and the last is the current one.
 pub type Seasons = List<Tree>
@@ -48,6 +48,8 @@ fn read_seasons(contents: [List<u8>]) -> Seasons {
 
 // Replaces the ids that skills refer to with positions.
 fn linked(entries: [SkillEntry]) -> List<Skill> {
+  claim if succeeds { is_well_formed(result) }
+
   var skills = List<Skill>()
   for entry in entries {
     if skills.any(skill => skill.id == entry.id) { fail Mistake.repeated_id(entry.id) }
