@@ -37,7 +37,15 @@ pub fn is_well_formed(skills: [Skill]) -> Bool {
   }
 }
 
-pub fn Tree.position_of(self, id: Str) -> Size? { @skills.find_where(skill => skill.id == id) }
+pub fn Tree.position_of(self, id: Str) -> Size? {
+  // The claims about outcomes use this too, so they couldn't catch a mistake in it.
+  claim if result is some(at) { at < @skills.size and @skills[at].id == id }
+  claim if result is none {
+    every skill in @skills { skill.id != id }
+  }
+
+  @skills.find_where(skill => skill.id == id)
+}
 
 pub spec fn Tree.price(self, ranks: [Rank]) -> Int {
   range_list(0, min(ranks.size, @skills.size)).sum(at => ranks[at] * @skills[at].cost)
