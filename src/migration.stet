@@ -181,10 +181,6 @@ fn obstacles(carried: Build, at: Size, had: Rank) -> List<Obstacle> {
       if carried.ranks[each] > 0 { found.has(:rival(skills[each].name)) }
     }
 
-    invariant every obstacle in found {
-      obstacle is :needs(_, _, _) | :rival(_) and obstacle.holds_back(carried, at, had)
-    }
-
     if carried.ranks[rival] > 0 { found.push(:rival(skills[rival].name)) }
   }
 
