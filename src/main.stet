@@ -89,11 +89,12 @@ fn complain(exit_code: u8, message: Str) -> u8 {
 }
 
 fn main() -> u8 {
-  // The code is taken just as it was typed.
+  // The code is always run, just as it was typed, and a failure never exits with 0.
   claim before run(code) {
     any cli.read<Options>(_, _, _, _, _) returned options { code == options.code }
   }
 
+  claim after cli.read(_, _, _, _, _) returned _ { run called }
   claim if run failed _ { result != 0 }
 
   options = cli.read<Options>("sharecode") catch e { return cli.report(e) }

@@ -66,6 +66,7 @@ test "a bad code is refused, with the reason" {
   (code, message) = each(
     ("5HM4YS", "the check character doesn't match, so look for a typo"),
     ("5hm4yr", "a code has only the digits 2 to 9, and capital letters other than I, L and O"),
+    ("5HM4YR ", "a code has only the digits 2 to 9, and capital letters other than I, L and O"),
     ("", "a code has at least two characters"),
     ("267S", "no code starts with 2"),
     ("79", "the code is for season 5, but only seasons 1 to 4 are known"),
