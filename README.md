@@ -27,7 +27,8 @@ main.foreign beside the program.
     New code: 34ERH6
 
 `DBVYVPC9Y6Q9ME` is a larger build to try. The exit code is 1 for a code that isn't valid, 2 for a
-wrong command line, 3 if the old module disagrees, and 4 if the output couldn't be written.
+wrong command line or an old module that can't start, 3 if the old module disagrees, and 4 if the output
+couldn't be written.
 
 ## The old module and the seasons
 legacy/sharecodes is the old encoder and decoder, and its first comment describes the format. To make a code:
@@ -43,22 +44,49 @@ them too, until you add its fingerprint, which the failure shows.
 
 ## What's proved
 These hold for any trees, and not just the four here.
-- A valid code, decoded and encoded again, is the same text. Every build's code is accepted, and gives
-  that build, so the new code holds exactly the carried build.
-- A code with a bad check character is refused, as is a valid code with any one character replaced.
+
+**Codes**
+- A valid code, decoded and encoded again, is the same text. Every build's code is accepted by the
+  decoder, and gives that build, so the new code holds exactly the carried build.
+- A code with a bad check character is refused, as is a valid code with one character replaced or two
+  neighbors swapped. An extra or a missing character isn't always caught (see NOTES.md).
+
+**Carrying a build over**
 - No carried skill lacks its prerequisites, is over its cap or is taken with a rival, and the build is
   within the budget.
-- The points now spent and the skills' refunds add up to the original spending, and the total refund is
-  never negative.
+- A skill's refund is what it cost, less what it costs now. The points now spent and the refunds add up
+  to the original spending, and the total refund is never negative.
 - No rank is gained. A skill only loses ranks if it's gone from the tree, or if the rules and the points
-  left by the skills before it allow no more. Every loss has a reason. A current build loses nothing.
+  left by the skills before it allow no more. A current build loses nothing.
+- Every loss has a reason, every reason that applies is listed, and no other is. The points are only
+  blamed if those that are left can't buy one more rank.
+
+**The report**
+- It ends with the original spending, the carried build's cost, their difference as the refund, and the
+  carried build's code.
+- Its table is made from one row for each carried skill, with the right name, rank, cap and points.
+- Each of the player's skills that lost a rank, or whose points changed, has an entry, with a sentence
+  for each of its reasons.
+- These proofs stop short of the table's layout, the headings, and the words and numbers in those entries.
+  Nor do they rule out extra text before the totals.
+
+**The command**
+- Apart from the help, it writes nothing to standard output but a report on the code as it was typed, and
+  only after the check below. Each skill's id and rank is passed to that check.
+- No index, sum or conversion in this project's Stet code can panic. That leaves out the libraries, running
+  out of memory, and four explicit `panic` calls in src/digits.stet. The other proofs are about runs that
+  don't panic.
 
 ## What's checked on every run
-Before anything is printed, the old module has to read each of the two codes as the same build, and
-write that build as the same code. That the check can't be skipped is proved.
+Before a report is printed, the old module has to read each of the two codes as the same build, and
+write that build as the same code. Both programs read the same trees, so this can't notice an edit to one.
 
 ## What's only tested
-- That the reasons given are the right ones, and that the report's text shows the right skills and numbers.
-- Reading the seasons' files, and putting a build in the form that the old module takes.
-- The Python module itself, and that both decoders refuse the same codes for the same reasons.
-- That swapping two neighboring characters is noticed.
+- That no released tree's rules or order have changed, by their fingerprints, and that some known codes
+  keep their meaning.
+- The report's whole text. src/player.tests reads it back, and checks every skill, number and reason, for
+  random builds in every season and between random trees.
+- That the seasons' files are read correctly.
+- The Python module itself, that both decoders refuse the same codes for the same reasons, and that the
+  built program prints no report if its Python differs or is missing.
+- The error messages, and which exit code each has.
