@@ -73,9 +73,9 @@ These hold for any trees, and not just the four here.
 **The command**
 - Apart from the help, it writes nothing to standard output but a report on the code as it was typed, and
   only after the check below. Each skill's id and rank is passed to that check.
-- No index, sum or conversion in this project's Stet code can panic. That leaves out the libraries, running
-  out of memory, and four explicit `panic` calls in src/digits.stet. The other proofs are about runs that
-  don't panic.
+- No index, sum or conversion in this project's Stet code can panic. That leaves out the libraries, a
+  crash of the Python, running out of memory, and four explicit `panic` calls in src/digits.stet. The other
+  proofs are about runs that don't panic.
 
 ## What's checked on every run
 Before a report is printed, the old module has to read each of the two codes as the same build, and
