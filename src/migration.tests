@@ -61,6 +61,7 @@ test "every reason that's given is true, between any two trees" (seed: u64) {
     migration = Migration(original, tree)
     carried = migration.carried
     expect carried.spent() + migration.refunded() == original.spent()
+    expect migration.refunded() == migration.outcomes.sum(outcome => outcome.refund)
     for outcome in migration.outcomes {
       for obstacle in outcome.obstacles { expect is_true(obstacle, outcome, migration) }
     }
