@@ -1,0 +1,33 @@
+#!/bin/sh
+# Changes the seasons' files as the studio might, in a copy of the project, and sees what stet makes of
+# it. Run it from the project's top.
+set -eu
+
+work=$(mktemp -d)
+trap 'rm -rf "$work"' EXIT
+cp -R legacy src test package.stet requirements.txt "$work"
+cd "$work"
+
+seasons=legacy/sharecodes/seasons
+current=$(ls "$seasons" | wc -l)
+next=$((current + 1))
+next_file=$seasons/$(printf %02d.json "$next")
+
+# Prints a tree for the next season, in which every skill is dearer.
+next_tree() {
+  sed "s/\"season\": $current/\"season\": $next/; s/\"cost\": /\"cost\": 1/" \
+    "$seasons/$(printf %02d.json "$current")"
+}
+
+# Expects the build to fail, and to say this.
+expect_no_build() {
+  if stet build > log 2>&1; then echo "it was built, though it should have said $1"; exit 1; fi
+  grep -q "$1" log || { cat log; exit 1; }
+}
+
+# The old module wouldn't read this file, so it can't become the current season.
+next_tree > "$next_file.draft"
+expect_no_build misnamed
+rm "$next_file.draft"
+
+echo passed
