@@ -9,9 +9,7 @@ pub type Seasons = List<Tree>
 
 const files = embed "../legacy/sharecodes/seasons/"
 
-pub const released: Seasons = read_seasons(files.map(((_, bytes)) => copy bytes)) catch e {
-  panic("a season's file is wrong: {e}")
-}
+pub const released: Seasons = read_seasons(files) catch e { panic("a season's file is wrong: {e}") }
 
 data SeasonFile is Json { season: Season, name: Text, budget: Points, skills: List<SkillEntry> }
 
@@ -30,9 +28,9 @@ type Mistake =
   | misnumbered(season: Int)
   | no_seasons
 
-fn read_seasons(contents: [List<u8>]) -> Seasons {
+fn read_seasons(named_files: [(Str, [u8])]) -> Seasons {
   var trees = List<Tree>()
-  for bytes in contents {
+  for (_, bytes) in named_files {
     file = json.decode_strict<SeasonFile>(bytes)
     if file.season != trees.size + 1 { fail Mistake.misnumbered(file.season) }
     trees.push(Tree {

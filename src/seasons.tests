@@ -1,10 +1,12 @@
 import codec
 import sha256
 
-// Reads one season that has these skills.
-fn read_skills(skills: Str) -> Seasons {
-  read_seasons([concat([`{"season":1,"name":"Test","budget":9,"skills":[`, skills, "]}"])])
+fn season_file(season: Int, skills: Str = "") -> List<u8> {
+  concat([`{"season":`, "{season}", `,"name":"Test","budget":9,"skills":[`, skills, "]}"])
 }
+
+// Reads one season that has these skills.
+fn read_skills(skills: Str) -> Seasons { read_seasons([("01.json", season_file(1, skills)[..])]) }
 
 fn entry(id: Str, more: Str = "") -> Text {
   "\{\"id\":\"{id}\",\"name\":\"A skill\",\"max_rank\":3,\"cost\":1{more}}"
@@ -30,9 +32,18 @@ test "a tree with a mistake is refused" {
 
 test "seasons are numbered from 1, with no gaps" {
   expect read_seasons([]) fails Mistake.no_seasons
-  expect read_seasons([
-    concat([`{"season":2,"name":"Test","budget":9,"skills":[]}`]),
-  ]) fails Mistake.misnumbered(2)
+  expect read_seasons([("01.json", season_file(2)[..])]) fails Mistake.misnumbered(2)
+}
+
+// The old module goes by the names, so a file under any other would be a season that it lacks.
+test "a file is read just if it's named for its season" (extra: Text) {
+  name = each("02.json", "02.json{extra}", "02{extra}", "{extra}02.json", "02.JSON", "new/02.json")
+  (first, second) = (season_file(1), season_file(2))
+  if name == "02.json" {
+    expect read_seasons([("01.json", first[..]), (name[..], second[..])]).size == 2
+  } else {
+    expect read_seasons([("01.json", first[..]), (name[..], second[..])]) fails _
+  }
 }
 
 // A fingerprint of each released tree. These never change: if one stops matching, players' codes
