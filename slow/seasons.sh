@@ -30,4 +30,9 @@ next_tree > "$next_file.draft"
 expect_no_build misnamed
 rm "$next_file.draft"
 
+# A build skips a hidden file, such as macOS leaves, so the old module has to skip it too.
+echo 'not JSON' > "$seasons/._01.json"
+PYTHONPATH=legacy python3 -B -c 'import sharecodes'
+rm "$seasons/._01.json"
+
 echo passed

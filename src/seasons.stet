@@ -25,14 +25,17 @@ data SkillEntry is Json {
 type Mistake =
   | repeated_id(Text)
   | not_an_earlier_skill(Text)
+  | misnamed(file: Text)
   | misnumbered(season: Int)
   | no_seasons
 
 fn read_seasons(named_files: [(Str, [u8])]) -> Seasons {
   var trees = List<Tree>()
-  for (_, bytes) in named_files {
+  for (name, bytes) in named_files {
+    season = trees.size + 1
+    if name != "{season.zero_pad(2)}.json" { fail Mistake.misnamed(name) }
     file = json.decode_strict<SeasonFile>(bytes)
-    if file.season != trees.size + 1 { fail Mistake.misnumbered(file.season) }
+    if file.season != season { fail Mistake.misnumbered(file.season) }
     trees.push(Tree {
       season: file.season,
       name: file.name,

@@ -42,7 +42,9 @@ test "a file is read just if it's named for its season" (extra: Text) {
   if name == "02.json" {
     expect read_seasons([("01.json", first[..]), (name[..], second[..])]).size == 2
   } else {
-    expect read_seasons([("01.json", first[..]), (name[..], second[..])]) fails _
+    expect read_seasons([("01.json", first[..]), (name[..], second[..])]) fails Mistake.misnamed(
+      name
+    )
   }
 }
 

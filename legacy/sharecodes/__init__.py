@@ -24,7 +24,7 @@ class CodeError(ValueError):
 
 
 def _load_seasons():
-    files = (Path(__file__).parent / "seasons").glob("*.json")
+    files = (Path(__file__).parent / "seasons").glob("[0-9][0-9].json")
     trees = [json.loads(file.read_text(encoding="utf-8")) for file in files]
     return {tree["season"]: tree for tree in trees}
 
