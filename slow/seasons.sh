@@ -35,4 +35,10 @@ echo 'not JSON' > "$seasons/._01.json"
 PYTHONPATH=legacy python3 -B -c 'import sharecodes'
 rm "$seasons/._01.json"
 
+# This edit would read Z7KPEH's Harpoon as rank 4, and the old module would agree.
+cp "$seasons/02.json" kept.json
+sed '/"id": "harpoon"/s/"max_rank": 3/"max_rank": 4/' kept.json > "$seasons/02.json"
+expect_no_build edited
+mv kept.json "$seasons/02.json"
+
 echo passed
