@@ -9,7 +9,9 @@ pub type Seasons = List<Tree>
 
 const files = embed "../legacy/sharecodes/seasons/"
 
-pub const released: Seasons = read_seasons(files) catch e { panic("a season's file is wrong: {e}") }
+pub const released: Seasons = read_released(files) catch e {
+  panic("a season's file is wrong: {e}")
+}
 
 data SeasonFile is Json { season: Season, name: Text, budget: Points, skills: List<SkillEntry> }
 
@@ -28,6 +30,8 @@ type Mistake =
   | misnamed(file: Text)
   | misnumbered(season: Int)
   | no_seasons
+
+fn read_released(named_files: [(Str, [u8])]) -> Seasons { read_seasons(named_files) }
 
 fn read_seasons(named_files: [(Str, [u8])]) -> Seasons {
   var trees = List<Tree>()

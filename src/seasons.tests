@@ -1,4 +1,5 @@
 import codec
+import random
 import sha256
 
 fn season_file(season: Int, skills: Str = "") -> List<u8> {
@@ -94,4 +95,24 @@ test "a fingerprint changes with any rule" {
   }
 
   expect fingerprint(Tree { ..tree, budget, skills: edited }) != fingerprints[1]
+}
+
+test "the real files are refused if any number in them has changed" (seed: u64) {
+  var rng = random.new(seed)
+  (edited_name, original) = files[rng.below(files.size)]
+  var edited = copy original, at = 0
+  while not edited[at].is_digit() { at = rng.below(edited.size) }
+  edited[at] = '0' + u8((Int(edited[at] - '0') + 1 + rng.below(9)) % 10)
+
+  var named_files = List<(Str, [u8])>()
+  for (name, bytes) in files {
+    named_files.push((name, if name == edited_name { edited[..] } else { bytes }))
+  }
+
+  expect read_released(named_files) fails _
+}
+
+test "the real files are refused if the latest are missing" {
+  expect read_released(files) == released
+  expect read_released(files[..each(0..files.size)]) fails _
 }
