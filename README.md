@@ -39,8 +39,8 @@ legacy/sharecodes is the old encoder and decoder, and its first comment describe
 Both programs take their trees from legacy/sharecodes/seasons. To start a season, add the next file,
 such as 05.json, and build again. A skill's `requires` and `excludes` can name only skills above it.
 Never change the rules or the order in a released tree, since that changes what its codes mean.
-src/seasons.tests has a fingerprint of each tree, so such an edit fails the tests. A new season fails
-them too, until you add its fingerprint, which the failure shows.
+src/seasons.stet has a fingerprint of each tree, so such an edit stops the build. A new season can be
+built, but fails the tests until you add its fingerprint, which the failure shows.
 
 ## What's proved
 These hold for any trees, and not just the four here.
@@ -77,13 +77,16 @@ These hold for any trees, and not just the four here.
   crash of the Python, running out of memory, and four explicit `panic` calls in src/digits.stet. The other
   proofs are about runs that don't panic.
 
+## What's checked on every build
+Each season's file is named for its season, and no released tree is missing, or has other rules or another
+order than its fingerprint says.
+
 ## What's checked on every run
 Before a report is printed, the old module has to read each of the two codes as the same build, and
 write that build as the same code. Both programs read the same trees, so this can't notice an edit to one.
 
 ## What's only tested
-- That no released tree's rules or order have changed, by their fingerprints, and that some known codes
-  keep their meaning.
+- That a fingerprint changes with any rule, and that some known codes keep their meaning.
 - The report's whole text. src/player.tests reads it back, and checks every skill, number and reason, for
   random builds in every season and between random trees.
 - That the seasons' files are read correctly.

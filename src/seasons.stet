@@ -1,6 +1,8 @@
 // Every season's tree. They're read from the old module's own files when the program is built, so
-// the two can't drift apart, and a mistake in a tree stops the build.
+// the two can't drift apart. A malformed tree, or an edit to a released one, stops the build.
+import codec
 import json { Json }
+import sha256
 import ./tree { Cost, Points, Prerequisite, Rank, Season, Skill, Tree, is_well_formed }
 
 // Season n is at position n - 1, and the last is the current one.
@@ -8,6 +10,15 @@ pub type Seasons = List<Tree>
   where it.size > 0 and every at in 0..it.size { it[at].season == at + 1 }
 
 const files = embed "../legacy/sharecodes/seasons/"
+
+// A fingerprint of each released tree. These never change: if one stops matching, players' codes
+// have changed their meaning, so undo the edit and start a new season instead.
+const fingerprints: List<Text> = [
+  "20445c55cd9a52a7",
+  "88635e2d1fbf084f",
+  "32cfa211dfa6c599",
+  "b37c3a59674f8334",
+]
 
 pub const released: Seasons = read_released(files) catch e {
   panic("a season's file is wrong: {e}")
@@ -30,8 +41,32 @@ type Mistake =
   | misnamed(file: Text)
   | misnumbered(season: Int)
   | no_seasons
+  | missing(season: Int)
+  | edited(season: Int)
 
-fn read_released(named_files: [(Str, [u8])]) -> Seasons { read_seasons(named_files) }
+// A new season that has no fingerprint yet can be built and tried, but it fails the tests.
+fn read_released(named_files: [(Str, [u8])]) -> Seasons {
+  seasons = read_seasons(named_files)
+  for at, expected in fingerprints {
+    tree = seasons.get(at) else fail Mistake.missing(at + 1)
+    if fingerprint(tree) != expected { fail Mistake.edited(tree.season) }
+  }
+
+  seasons
+}
+
+// This covers all that decides what a code means. It leaves out the names, which are only shown.
+fn fingerprint(tree: Tree) -> Text {
+  var lines: List<Text> = ["budget {tree.budget}"]
+  for skill in tree.skills {
+    needs = skill.prerequisites.map(needed => "{tree.skills[needed.skill].id}:{needed.rank}")
+    rivals = skill.rivals.map(rival => copy tree.skills[rival].id)
+    links = "needs {needs.sorted().join(" ")}, rivals {rivals.sorted().join(" ")}"
+    lines.push("{skill.id}, cap {skill.max_rank}, cost {skill.cost}, {links}")
+  }
+
+  codec.hex(sha256.sha256(lines.join("\n"))[..8])
+}
 
 fn read_seasons(named_files: [(Str, [u8])]) -> Seasons {
   var trees = List<Tree>()

@@ -1,6 +1,4 @@
-import codec
 import random
-import sha256
 
 fn season_file(season: Int, skills: Str = "") -> List<u8> {
   concat([`{"season":`, "{season}", `,"name":"Test","budget":9,"skills":[`, skills, "]}"])
@@ -49,29 +47,7 @@ test "a file is read just if it's named for its season" (extra: Text) {
   }
 }
 
-// A fingerprint of each released tree. These never change: if one stops matching, players' codes
-// have changed their meaning, so undo the edit and start a new season instead.
-const fingerprints: List<Text> = [
-  "20445c55cd9a52a7",
-  "88635e2d1fbf084f",
-  "32cfa211dfa6c599",
-  "b37c3a59674f8334",
-]
-
-// This covers all that decides what a code means. It leaves out the names, which are only shown.
-fn fingerprint(tree: Tree) -> Text {
-  var lines: List<Text> = ["budget {tree.budget}"]
-  for skill in tree.skills {
-    needs = skill.prerequisites.map(needed => "{tree.skills[needed.skill].id}:{needed.rank}")
-    rivals = skill.rivals.map(rival => copy tree.skills[rival].id)
-    links = "needs {needs.sorted().join(" ")}, rivals {rivals.sorted().join(" ")}"
-    lines.push("{skill.id}, cap {skill.max_rank}, cost {skill.cost}, {links}")
-  }
-
-  codec.hex(sha256.sha256(lines.join("\n"))[..8])
-}
-
-test "no released tree has changed, and a new season has its fingerprint added" {
+test "every season has its fingerprint, so a new one can't be released without it" {
   expect released.map(tree => fingerprint(tree)) == fingerprints
 }
 
