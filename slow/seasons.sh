@@ -41,4 +41,14 @@ sed '/"id": "harpoon"/s/"max_rank": 3/"max_rank": 4/' kept.json > "$seasons/02.j
 expect_no_build edited
 mv kept.json "$seasons/02.json"
 
+# Starting a season takes just what README.md says: its file, and then its fingerprint.
+next_tree > "$next_file"
+stet build > log 2>&1 || { cat log; exit 1; }
+tmp/main 67H | grep -q "^Into season $next,"
+if stet test src/seasons.tests > log 2>&1; then echo "the tests passed with no fingerprint"; exit 1; fi
+fingerprint=$(grep -oE '"[0-9a-f]{16}"' log | grep -vxF "$(grep -oE '"[0-9a-f]{16}"' src/seasons.stet)" | head -1)
+sed "/^const fingerprints/,/^]/s/^]/  $fingerprint,\n]/" src/seasons.stet > pinned.stet
+mv pinned.stet src/seasons.stet
+stet test --scripts > log 2>&1 || { cat log; exit 1; }
+
 echo passed
