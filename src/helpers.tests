@@ -1,6 +1,8 @@
+import big { Nat }
 import random
 import ./build { Build }
 import ./codes
+import ./digits
 import ./old_module { OldBuild, OldModule }
 import ./seasons { released }
 import ./tree { Prerequisite, Rank, Skill, Tree }
@@ -14,6 +16,9 @@ pub fn summary(build: Build) -> Text {
 
   taken.join(", ")
 }
+
+// The code of a build with no skills, in a season that needn't have been released.
+pub fn empty_code(season: Int) -> Text { digits.write(Nat.from_u64(u64(season))) }
 
 // A random build, which may be sparse or may spend its whole budget.
 pub fn random_build(tree: Tree, edit rng: random.Rng) -> Build {

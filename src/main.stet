@@ -13,7 +13,7 @@ import ./cross_check { Disagreement, confirm }
 import ./digits { Misspelling }
 import ./migration { Migration }
 import ./report { report }
-import ./seasons { released }
+import ./seasons { Seasons, released }
 
 // Carries a character build into the current season, and explains what no longer fits.
 data Options {
@@ -25,7 +25,7 @@ Options is cli.Cli { code as "CODE" }
 // Apart from the help, only `run` prints, so no later feature can get around its claims.
 claim never uses Stdout except [run, cli.read, cli.report]
 
-fn run(code: Str) {
+fn run(seasons: Seasons, code: Str) {
   // **All that's printed is a report whose two codes the old module has confirmed.**
   claim never uses Stdout except [io.write_stdout]
   claim before io.write_stdout(text) {
@@ -38,7 +38,7 @@ fn run(code: Str) {
 
   // Every build's code gets as far as the old module, and success means that a report was printed.
   claim every build: Build {
-    if released.has(build.tree) and code == code_of(build) { confirm(code, build) called }
+    if seasons.has(build.tree) and code == code_of(build) { confirm(code, build) called }
   }
 
   claim if succeeds { io.write_stdout returned _ }
@@ -46,16 +46,16 @@ fn run(code: Str) {
   // The report is about this code's build, and the new code holds what's carried into the last
   // season.
   claim before report(migration, new_code) {
-    released.has(migration.original.tree)
+    seasons.has(migration.original.tree)
       and code == code_of(migration.original)
       and new_code == code_of(migration.carried)
-      and migration.carried.tree == released[released.size - 1]
+      and migration.carried.tree == seasons[seasons.size - 1]
       and migration.carried == carry(migration.original, migration.carried.tree)
   }
 
-  original = codes.decode(released, code)
+  original = codes.decode(seasons, code)
   confirm(code, original)
-  migration = Migration(original, released[released.size - 1])
+  migration = Migration(original, seasons[seasons.size - 1])
   new_code = codes.encode(migration.carried)
   confirm(new_code, migration.carried)
   io.write_stdout(report(migration, new_code))
@@ -90,15 +90,16 @@ fn complain(exit_code: u8, message: Str) -> u8 {
 
 fn main() -> u8 {
   // The code is always run, just as it was typed, and a failure never exits with 0.
-  claim before run(code) {
-    any cli.read<Options>(_, _, _, _, _) returned options { code == options.code }
+  claim before run(seasons, code) {
+    seasons == released
+      and any cli.read<Options>(_, _, _, _, _) returned options { code == options.code }
   }
 
   claim after cli.read(_, _, _, _, _) returned _ { run called }
   claim if run failed _ { result != 0 }
 
   options = cli.read<Options>("sharecode") catch e { return cli.report(e) }
-  run(options.code) catch e {
+  run(released, options.code) catch e {
     return match e {
       Misspelling(misspelling) => complain(1, describe_misspelling(misspelling))
       NotABuild(problem) => complain(1, describe_number(problem))

@@ -3,7 +3,7 @@ import glue
 import random
 import system { FakeEnv, FakeLog, FakeStdout }
 import ./carry { carry }
-import ./helpers { random_build }
+import ./helpers { empty_code, random_build }
 import ./old_module { OldBuild, OldModule }
 import ./player { expect_true_report }
 
@@ -15,7 +15,8 @@ fn run_on(code: Str) -> u8 {
 }
 
 test "an old code is carried over, and the old module is asked about both codes" {
-  expect run_on("5HM4YR") == 0 and Log.lines.is_empty()
+  run(copy released[..4], "5HM4YR")
+  expect Log.lines.is_empty()
   expect Stdout.out == """
     From season 1, First Light
     Into season 4, The Long Night
@@ -56,7 +57,7 @@ test "any code's report shows the build that's in the new code" (seed: u64) {
 
 test "a current code comes back as it was" (seed: u64) {
   var rng = random.new(seed)
-  code = codes.encode(random_build(released[3], edit rng))
+  code = codes.encode(random_build(released[released.size - 1], edit rng))
   expect run_on(code) == 0
   expect Stdout.out.contains("Changes: none\n")
   expect Stdout.out.ends_with("Refunded: 0 points\n\nNew code: {code}\n")
@@ -69,12 +70,18 @@ test "a bad code is refused, with the reason" {
     ("5HM4YR ", "a code has only the digits 2 to 9, and capital letters other than I, L and O"),
     ("", "a code has at least two characters"),
     ("267S", "no code starts with 2"),
-    ("79", "the code is for season 5, but only seasons 1 to 4 are known"),
     ("3222222222222222222222222222222N", "the code has more choices than season 1's tree offers"),
   )
 
   expect run_on(code) == 1
   expect Stdout.out.is_empty() and Log.lines == ["sharecode: {message}"]
+}
+
+test "a code from a later season is refused" {
+  last = released.size
+  expect run_on(empty_code(last + 1)) == 1 and Stdout.out.is_empty()
+  expect Log.lines
+    == ["sharecode: the code is for season {last + 1}, but only seasons 1 to {last} are known"]
 }
 
 test "nothing is printed if the old module disagrees about the given code" {
@@ -87,7 +94,7 @@ test "nothing is printed if the old module disagrees about the new code" {
   OldModule.encode.answer_next("3N")
   OldModule.encode.answer_next("67H")
   expect run_on("3N") == 3 and Stdout.out.is_empty()
-  expect Log.lines == ["sharecode: the old module writes 6C as 67H"]
+  expect Log.lines == ["sharecode: the old module writes {empty_code(released.size)} as 67H"]
 }
 
 test "nothing is printed if the old module fails at any of its four calls" {
@@ -104,7 +111,7 @@ test "nothing is printed if the old module fails at any of its four calls" {
     OldModule.encode.answer_next(failure)
   }
 
-  code = if failing_call < 2 { "3N" } else { "6C" }
+  code = if failing_call < 2 { "3N" } else { empty_code(released.size) }
   expect run_on("3N") == 3 and Stdout.out.is_empty()
   expect Log.lines == ["sharecode: the old module refuses {code}: KeyError: 4"]
 }

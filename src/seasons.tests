@@ -11,7 +11,7 @@ fn entry(id: Str, more: Str = "") -> Text {
   "\{\"id\":\"{id}\",\"name\":\"A skill\",\"max_rank\":3,\"cost\":1{more}}"
 }
 
-expect released.map(tree => tree.name)
+expect released[..4].map(tree => tree.name)
   == ["First Light", "The Drowned Coast", "Age of Embers", "The Long Night"]
 
 test "ids become positions" {
