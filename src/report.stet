@@ -11,18 +11,20 @@ pub fn report(migration: Migration, new_code: Str) -> Text {
   )
 
   // It lists the carried build's skills, and what became of each of the player's own.
-  claim result.contains(surviving_skills(migration.carried))
+  claim result.contains(unicode.format_table(skill_rows(migration.carried), []))
   claim result.contains(changes(migration.outcomes))
 
   (original, carried) = (migration.original, migration.carried)
   sections = [
     "From {title(original.tree)}\nInto {title(carried.tree)}\n",
-    section("Surviving skills", surviving_skills(carried)),
+    section("Surviving skills", unicode.format_table(skill_rows(carried), [])),
     section("Changes", changes(migration.outcomes)),
     closing(migration, new_code),
   ]
 
-  sections.join("\n")
+  text = sections.join("\n")
+  prove text.contains(sections[1]) and text.contains(sections[2])
+  text
 }
 
 fn closing(migration: Migration, new_code: Str) -> Text {
@@ -51,10 +53,10 @@ fn title(tree: Tree) -> Text { "season {tree.season}, {tree.name}" }
 fn points(count: Int) -> Text { count.with_noun("point", "points") }
 
 fn section(heading: Str, lines: Str) -> Text {
+  claim result.contains(lines)
+
   if lines.is_empty() { "{heading}: none\n" } else { "{heading}:\n{lines}" }
 }
-
-fn surviving_skills(build: Build) -> Text { unicode.format_table(skill_rows(build), []) }
 
 fn skill_rows(build: Build) -> List<List<Text>> {
   // **There's a row for each skill that's taken, and no other.**
@@ -152,6 +154,9 @@ fn new_terms(outcome: Outcome) -> List<Text> {
 }
 
 fn explain(obstacle: Obstacle) -> Text {
+  // Any text contains an empty one, so the claims above rely on this.
+  claim not result.is_empty()
+
   match obstacle {
     :removed => "It's no longer in the tree."
     :capped(max_rank) => "It now stops at rank {max_rank}."

@@ -92,3 +92,12 @@ test "the largest ranks and costs are reported in full" {
   migration = Migration(original, Tree { ..tree, season: 63, budget: each(0, 1999, 1_000_000) })
   expect_true_report(report(migration, "CODE"), original, migration.carried, "CODE")
 }
+
+// Random builds are seldom as wide as a tree allows.
+test "a build with very many skills has a row or an entry for each" {
+  skills = List.filled_by(100, n => Skill { id: "s{n}", name: "Skill {n}", max_rank: 1, cost: 1 })
+  tree = Tree { season: 1, name: "Wide", budget: 100, skills }
+  original = Build(tree, List.filled(100, 1))
+  migration = Migration(original, Tree { ..tree, season: 2, budget: each(0, 50, 100) })
+  expect_true_report(report(migration, "CODE"), original, migration.carried, "CODE")
+}
