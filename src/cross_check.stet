@@ -14,6 +14,14 @@ pub fn confirm(code: Str, build: Build) {
       and any OldModule.encode(asked) returned answer { asked == as_old(build) and answer == code }
   }
 
+  // It only fails if the old module does, or gives another answer.
+  claim if fails {
+    OldModule.decode(code) failed _
+      or OldModule.encode(as_old(build)) failed _
+      or any OldModule.decode(asked) returned answer { asked == code and answer != as_old(build) }
+      or any OldModule.encode(asked) returned answer { asked == as_old(build) and answer != code }
+  }
+
   expected = as_old(build)
   decoded = OldModule.decode(code) catch e { fail Disagreement.refused(code, e.message) }
   if decoded != expected { fail Disagreement.other_build(code) }

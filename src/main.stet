@@ -36,12 +36,15 @@ fn run(seasons: Seasons, code: Str) {
     confirm(code, migration.original) returned _ and confirm(new_code, migration.carried) returned _
   }
 
-  // Every build's code gets as far as the old module, and success means that a report was printed.
+  // **Every build's code gets one report,** unless the old module objects or the output fails.
   claim every build: Build {
-    if seasons.has(build.tree) and code == code_of(build) { confirm(code, build) called }
+    if seasons.has(build.tree) and code == code_of(build) {
+      confirm(code, build) called and (succeeds or confirm failed _ or io.write_stdout failed _)
+    }
   }
 
   claim if succeeds { io.write_stdout returned _ }
+  claim io.write_stdout.calls.size <= 1
 
   // The report is about this code's build, and the new code holds what's carried into the last
   // season.
@@ -89,14 +92,16 @@ fn complain(exit_code: u8, message: Str) -> u8 {
 }
 
 fn main() -> u8 {
-  // The code is always run, just as it was typed, and a failure never exits with 0.
+  // The code is always run, once and just as it was typed, and exits with 0 just if that succeeds.
   claim before run(seasons, code) {
     seasons == released
       and any cli.read<Options>(_, _, _, _, _) returned options { code == options.code }
   }
 
+  claim cli.read called and run.calls.size <= 1
   claim after cli.read(_, _, _, _, _) returned _ { run called }
   claim if run failed _ { result != 0 }
+  claim if run returned _ { result == 0 }
 
   options = cli.read<Options>("sharecode") catch e { return cli.report(e) }
   run(released, options.code) catch e {
