@@ -27,8 +27,8 @@ main.foreign beside the program.
     New code: 34ERH6
 
 `DBVYVPC9Y6Q9ME` is a larger build to try. The exit code is 1 for a code that isn't valid, 2 for a
-wrong command line or an old module that can't start, 3 if the old module disagrees, and 4 if the output
-couldn't be written.
+wrong command line or an old module that can't start, 3 if the old module disagrees, 4 if the report
+couldn't be written, and 101 if the old module crashed or the help couldn't be written.
 
 ## The old module and the seasons
 legacy/sharecodes is the old encoder and decoder, and its first comment describes the format. To make a code:

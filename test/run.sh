@@ -36,10 +36,13 @@ if [ -w /dev/full ]; then
   code=0
   "$PROGRAM" 67H > /dev/full 2> err || code=$?
   test "$code" = 4
+  code=0
+  "$PROGRAM" --help > /dev/full 2> err || code=$?
+  test "$code" = 101
 fi
 
 # The shipped Python really has a say. In a copy of the program, it gets another tree for season 2,
-# and then it goes missing.
+# then it crashes, and then it goes missing.
 cp -R "$PROGRAM.foreign" main.foreign
 cp "$PROGRAM" main
 chmod -R u+w main.foreign
@@ -51,6 +54,12 @@ sed '/"id": "harpoon"/s/"max_rank": 3/"max_rank": 4/' "$shipped_tree" > edited.j
 mv edited.json "$shipped_tree"
 expect_exit 3 Z7KPEH
 grep -q 'reads Z7KPEH as another build' err
+test ! -s out
+
+shipped_module=$(ls main.foreign/*/project/sharecodes/__init__.py)
+rm -r "$(dirname "$shipped_module")/__pycache__"
+echo 'def decode(code): __import__("os")._exit(0)' >> "$shipped_module"
+expect_exit 101 Z7KPEH
 test ! -s out
 
 rm -r main.foreign
