@@ -41,6 +41,7 @@ such as 05.json, and build again. A skill's `requires` and `excludes` can name o
 Never change the rules or the order in a released tree, since that changes what its codes mean.
 src/seasons.stet has a fingerprint of each tree, so such an edit stops the build. A new season can be
 built, but fails the tests until you add its fingerprint, which the failure shows.
+slow/seasons.sh tries all this on a copy of the project. The gate doesn't run it.
 
 ## What's proved
 These hold for any trees, and not just the four here.
@@ -58,8 +59,8 @@ These hold for any trees, and not just the four here.
   to the original spending, and the total refund is never negative.
 - No rank is gained. A skill only loses ranks if it's gone from the tree, or if the rules and the points
   left by the skills before it allow no more. A current build loses nothing.
-- Every loss has a reason, every reason that applies is listed, and no other is. The points are only
-  blamed if those that are left can't buy one more rank.
+- Every loss has a reason. Each cap, prerequisite or rival that stands in the way is listed, and no other
+  is. The points are blamed just if no rule stops the next rank, and then those that are left can't buy it.
 
 **The report**
 - It ends with the original spending, the carried build's cost, their difference as the refund, and the
@@ -72,7 +73,10 @@ These hold for any trees, and not just the four here.
 
 **The command**
 - Apart from the help, it writes nothing to standard output but a report on the code as it was typed, and
-  only after the check below. Each skill's id and rank is passed to that check.
+  only after the check below. Each skill's id and rank is passed to that check, and only the Python can
+  answer it.
+- Every valid code gets one report and the exit code 0, unless the old module fails or gives another answer,
+  or the report can't be written. A code that gets no report never exits with 0.
 - No index, sum or conversion in this project's Stet code can panic. That leaves out the libraries, a
   crash of the Python, running out of memory, and four explicit `panic` calls in src/digits.stet. The other
   proofs are about runs that don't panic.
@@ -92,4 +96,4 @@ write that build as the same code. Both programs read the same trees, so this ca
 - That the seasons' files are read correctly.
 - The Python module itself, that both decoders refuse the same codes for the same reasons, and that the
   built program prints no report if its Python differs or is missing.
-- The error messages, and which exit code each has.
+- The error messages, and which of the other exit codes each has.
