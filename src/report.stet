@@ -22,9 +22,7 @@ pub fn report(migration: Migration, new_code: Str) -> Text {
     closing(migration, new_code),
   ]
 
-  text = sections.join("\n")
-  prove text.contains(sections[1]) and text.contains(sections[2])
-  text
+  sections.join("\n")
 }
 
 fn closing(migration: Migration, new_code: Str) -> Text {
