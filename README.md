@@ -76,7 +76,7 @@ These hold for any trees, and not just the four here.
   only after the check below. Each skill's id and rank is passed to that check, and only the Python can
   answer it.
 - Every valid code gets one report and the exit code 0, unless the old module fails or gives another answer,
-  or the report can't be written. A code that gets no report never exits with 0.
+  or the report can't be written. Once the command line is accepted, 0 always means a report.
 - No index, sum or conversion in this project's Stet code can panic. That leaves out the libraries, a
   crash of the Python, running out of memory, and four explicit `panic` calls in src/digits.stet. The other
   proofs are about runs that don't panic.
