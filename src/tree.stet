@@ -78,6 +78,28 @@ pub fn Tree.spent(self, ranks: [Rank]) -> Points {
   total
 }
 
+// Like `spent`, for ranks that may be far over the budget.
+pub fn Tree.cost_of(self, ranks: [Rank]) -> Int {
+  proved require ranks.size == @skills.size
+  claim result == @price(ranks)
+
+  var total = 0
+  for at, rank in ranks {
+    total = total.checked_add(rank * @skills[at].cost) else panic("a tree has trillions of skills")
+  }
+
+  total
+}
+
+// Whether a skill is over its cap, or is taken with a rival. No higher ranks could mend that.
+pub fn Tree.has_clash(self, ranks: [Rank]) -> Bool {
+  proved require ranks.size == @skills.size
+
+  any at, skill in @skills {
+    ranks[at] > skill.max_rank or (ranks[at] > 0 and skill.rivals.any(rival => ranks[rival] > 0))
+  }
+}
+
 // What `highest_rank` returns, for use in other spec functions.
 pub spec fn Tree.ceiling(self, earlier: [Rank], allowance: Int) -> Int {
   claim result >= 0
