@@ -25,3 +25,10 @@ pub fn Build.rank_of(self, id: Str) -> Rank {
   at = @tree.position_of(id) else return 0
   @ranks[at]
 }
+
+// Whether the skill at this position has all that it needs, even if it isn't taken.
+pub fn Build.has_prerequisites(self, at: Size) -> Bool {
+  proved require at < @ranks.size
+
+  @tree.skills[at].prerequisites.all(needed => @ranks[needed.skill] >= needed.rank)
+}
