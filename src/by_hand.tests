@@ -3,10 +3,20 @@
 import ./build { Build }
 import ./tree { Tree }
 
-pub fn restored(original: Build, tree: Tree) -> List<Int> {
+// This is a position in `keep`.
+pub data NotKept { turn: Int }
+
+// `keep` has the ids of some of the original skills.
+pub fn restored(original: Build, tree: Tree, keep: [Text]) -> List<Int> {
   had = ranks_in(tree, original)
   spending = cost(original.tree, ranks_in(original.tree, original))
   var ranks = List.filled(tree.skills.size, 0)
+  for turn, id in keep {
+    at = tree.skills.find_where(skill => skill.id == id) else fail NotKept { turn }
+    ranks = raised(tree, ranks, at, had[at], spending)
+    if ranks[at] == 0 { fail NotKept { turn } }
+  }
+
   for at, skill in tree.skills {
     if skill.prerequisites.all(needed => ranks[needed.skill] >= needed.rank) {
       ranks = raised(tree, ranks, at, had[at], spending)

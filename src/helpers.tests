@@ -38,6 +38,13 @@ pub fn random_build(tree: Tree, edit rng: random.Rng) -> Build {
   Build(tree, ranks)
 }
 
+// Up to three of a build's skills, in any order, and perhaps with repeats.
+pub fn random_favorites(build: Build, edit rng: random.Rng) -> List<Skill> {
+  taken = build.tree.skills.filter(skill => build.rank_of(skill.id) > 0)
+  if taken.is_empty() { return [] }
+  List.filled_by(rng.below(4), _ => taken[rng.below(taken.size)])
+}
+
 // A small tree. Any two share most of their ids, but in another order and under other rules.
 // Some have other names too, and no name is an id.
 pub fn random_tree(edit rng: random.Rng) -> Tree {
