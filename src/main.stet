@@ -13,6 +13,7 @@ import ./cross_check { Disagreement, confirm }
 import ./digits { Misspelling }
 import ./migration { Migration }
 import ./report { report }
+import ./restore { CannotKeep }
 import ./seasons { Seasons, released }
 
 // Carries a character build into the current season, and explains what no longer fits.
@@ -91,6 +92,15 @@ fn complain(exit_code: u8, message: Str) -> u8 {
   io.report(exit_code, "sharecode: {system.unquoted_line(message)}")
 }
 
+fn refuse_name(problem: CannotKeep) -> u8 {
+  match problem {
+    :not_in_build(name) => complain(2, "this build has no skill called \"{name}\"")
+    :removed(name) => complain(5, "can't keep \"{name}\", since it's no longer in the tree")
+    :does_not_fit(name) =>
+      complain(5, "can't keep \"{name}\", since the tree's rules and the points left allow no rank")
+  }
+}
+
 fn main() -> u8 {
   // The code is always run, once and just as it was typed, and exits with 0 just if that succeeds.
   claim before run(seasons, code) {
@@ -108,6 +118,7 @@ fn main() -> u8 {
     return match e {
       Misspelling(misspelling) => complain(1, describe_misspelling(misspelling))
       NotABuild(problem) => complain(1, describe_number(problem))
+      CannotKeep(problem) => refuse_name(problem)
       Disagreement(disagreement) => complain(3, describe_disagreement(disagreement))
       io.Error(error) => complain(4, "the output is incomplete: {error}")
     }

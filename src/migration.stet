@@ -1,7 +1,19 @@
 // A build before and after it's carried over, with what became of each skill, and why.
 import ./build { Build }
 import ./carry { carry }
+import ./purchases { Purchase, purchases }
+import ./restore { restore }
 import ./tree { Cost, Rank, Skill, Tree }
+
+// How the player wants the build brought into the new tree.
+pub type Plan = carry | restore(keep: List<Text>)
+
+pub fn Plan.apply(self, original: Build, tree: Tree) -> Build {
+  match self {
+    :carry => carry(original, tree)
+    :restore(keep) => restore(original, tree, keep)
+  }
+}
 
 // Why ranks were lost. The names are those of the new tree.
 pub type Obstacle =
@@ -18,13 +30,13 @@ pub data Outcome {
   before: Skill,
   after: Skill?,
   had: Rank,
-  kept: Rank,
+  kept: Rank,      // Any ranks above `had` are a purchase, and aren't counted here.
   refund: Refund,  // This is negative if what's kept has become dearer.
   obstacles: List<Obstacle>,
 }
 
 // Whether this keeps the skill at a position of the carried build from the rank that it `had`.
-pub spec fn Obstacle.holds_back(self, carried: Build, at: Int, had: Int) -> Bool {
+pub spec fn Obstacle.holds_back(self, carried: Build, at: Int, had: Int, plan: Plan) -> Bool {
   (skills, ranks) = (carried.tree.skills, carried.ranks)
   skill = skills.get(at) else return false
   match self {
@@ -34,37 +46,42 @@ pub spec fn Obstacle.holds_back(self, carried: Build, at: Int, had: Int) -> Bool
       skills[each.skill].name == name and each.rank == needed and ranks[each.skill] == has
     }
     :rival(name) => any rival in skill.rivals { skills[rival].name == name and ranks[rival] > 0 }
-    :out_of_points => skill.allows(ranks[at] + 1, ranks[..at])
+      or later_rivals(carried, at, plan).has(name)
+    :out_of_points =>
+      skill.allows(ranks[at] + 1, ranks[..at]) and later_rivals(carried, at, plan).is_empty()
   }
 }
 
-// Whether this has the skill and the rank of the carried build, and refunds what's no longer spent.
+// Whether this has the carried build's skill and rank, up to the original rank, and refunds what's
+// no longer spent on those.
 pub spec fn Outcome.matches(self, carried: Build) -> Bool {
   paid = @had * @before.cost
   at = carried.tree.position_of(@before.id)
     else return @after is none and @kept == 0 and @refund == paid
 
   skill = carried.tree.skills[at]
-  @after == skill and @kept == carried.ranks[at] and @refund == paid - @kept * skill.cost
+  @after == skill and @kept == min(carried.ranks[at], @had) and @refund == paid - @kept * skill.cost
 }
 
-pub spec fn Outcome.has_its_reasons(self, carried: Build) -> Bool {
+pub spec fn Outcome.has_its_reasons(self, carried: Build, plan: Plan) -> Bool {
   if @kept >= @had { return @obstacles.is_empty() }
   at = carried.tree.position_of(@before.id) else return @obstacles == [:removed]
   every obstacle: Obstacle {
-    @obstacles.has(obstacle) == obstacle.holds_back(carried, at, @had)
+    @obstacles.has(obstacle) == obstacle.holds_back(carried, at, @had, plan)
   }
 }
 
 // There's an outcome for each skill of the original tree, in its order.
 pub type Migration {
   pub readonly original: Build,
+  pub readonly plan: Plan,
   pub readonly carried: Build,
   pub readonly outcomes: List<Outcome>,
+  pub readonly bought: List<Purchase>,
 }
   // **Spent plus refunded points equal the original spending,** and the player never owes any.
-  claim @carried.price() + @outcomes.sum(outcome => outcome.refund) == @original.price()
-  claim @outcomes.sum(outcome => outcome.refund) >= 0
+  claim @carried.price() + net_refund(@outcomes, @bought) == @original.price()
+  claim net_refund(@outcomes, @bought) >= 0
 
   // Each of the player's skills has its outcome.
   claim @outcomes.size == @original.ranks.size
@@ -73,16 +90,21 @@ pub type Migration {
   }
 
   claim every outcome in @outcomes {
-    outcome.kept == @carried.rank_of(outcome.before.id) and outcome.matches(@carried)
+    outcome.kept == min(@carried.rank_of(outcome.before.id), outcome.had)
+      and outcome.matches(@carried)
   }
 
-  // No rank is gained.
-  claim every outcome in @outcomes { outcome.kept <= outcome.had }
+  // Every rank that's gained is a purchase, and a plain carry has none.
+  claim @bought == purchases(@original, @carried)
+  claim if @plan is :carry {
+    @bought.is_empty()
+      and every outcome in @outcomes { @carried.rank_of(outcome.before.id) <= outcome.had }
+  }
 
   // **Every reason for a loss is given, and no other.**
   claim every outcome in @outcomes {
     outcome.obstacles.is_empty() == (outcome.kept >= outcome.had)
-      and outcome.has_its_reasons(@carried)
+      and outcome.has_its_reasons(@carried, @plan)
   }
 
   // The points are only blamed if those that are left can't buy one more rank.
@@ -93,39 +115,49 @@ pub type Migration {
     }
   }
 
-pub fn Migration.new(original: Build, tree: Tree) -> Migration {
-  claim result.original == original and result.carried.tree == tree
-  claim result.carried == carry(original, tree)
+pub spec fn net_refund(outcomes: [Outcome], bought: [Purchase]) -> Int {
+  outcomes.sum(outcome => outcome.refund) - bought.sum(purchase => purchase.points)
+}
 
-  carried = carry(original, tree)
+pub fn Migration.new(original: Build, tree: Tree, plan: Plan = :carry) -> Migration {
+  claim if succeeds {
+    result.original == original
+      and result.plan == plan
+      and result.carried.tree == tree
+      and result.carried == plan.apply(original, tree)
+  }
+
+  carried = plan.apply(original, tree)
   var outcomes = List<Outcome>()
   for at, skill in original.tree.skills {
     invariant outcomes.size == at
     invariant outcomes.sum(outcome => outcome.refund)
-      == original.tree.price(original.ranks[..at]) - points_in(carried, original.tree.skills[..at])
+      == original.tree.price(original.ranks[..at])
+        - points_kept(original, carried, original.tree.skills[..at])
 
-    proof one_more_skill(carried, original.tree.skills[..at], skill)
-    outcomes.push(outcome_of(skill, original.ranks[at], carried))
+    proof one_more_skill(original, carried, original.tree.skills[..at], skill)
+    outcomes.push(outcome_of(skill, original.ranks[at], carried, plan))
   }
 
-  Migration { original, carried, outcomes }
+  Migration { original, plan, carried, outcomes, bought: purchases(original, carried) }
 }
 
 pub fn Migration.refunded(self) -> Int {
   claim result >= 0 and @carried.price() + result == @original.price()
-  claim result == @outcomes.sum(outcome => outcome.refund)
+  claim result == net_refund(@outcomes, @bought)
 
   @original.spent() - @carried.spent()
 }
 
-fn outcome_of(before: Skill, had: Rank, carried: Build) -> Outcome {
-  claim result.before == before and result.had == had and result.kept == carried.rank_of(before.id)
-  claim result.refund == had * before.cost - points_in(carried, [before])
+fn outcome_of(before: Skill, had: Rank, carried: Build, plan: Plan) -> Outcome {
+  claim result.before == before and result.had == had
+  claim result.kept == min(carried.rank_of(before.id), had)
+  claim result.refund == had * before.cost - points_in(carried, before.id, had)
   claim result.matches(carried)
 
   // Every lost rank has a reason.
   claim result.obstacles.is_empty() == (result.kept >= had)
-  claim result.has_its_reasons(carried)
+  claim result.has_its_reasons(carried, plan)
 
   paid = had * before.cost
   at = carried.tree.position_of(before.id) else return Outcome {
@@ -138,23 +170,23 @@ fn outcome_of(before: Skill, had: Rank, carried: Build) -> Outcome {
   }
 
   after = carried.tree.skills[at]
-  kept = carried.ranks[at]
+  kept = min(carried.ranks[at], had)
   Outcome {
     before,
     after,
     had,
     kept,
     refund: paid - kept * after.cost,
-    obstacles: if kept < had { obstacles(carried, at, had) } else { [] },
+    obstacles: if kept < had { obstacles(carried, at, had, plan) } else { [] },
   }
 }
 
 // Lists all that keeps the skill at this position from the rank that it had.
-fn obstacles(carried: Build, at: Size, had: Rank) -> List<Obstacle> {
+fn obstacles(carried: Build, at: Size, had: Rank, plan: Plan) -> List<Obstacle> {
   proved require at < carried.ranks.size and carried.ranks[at] < had
   claim not result.is_empty()
   claim every obstacle: Obstacle {
-    result.has(obstacle) == obstacle.holds_back(carried, at, had)
+    result.has(obstacle) == obstacle.holds_back(carried, at, had, plan)
   }
 
   skills = carried.tree.skills
@@ -162,7 +194,7 @@ fn obstacles(carried: Build, at: Size, had: Rank) -> List<Obstacle> {
   var found = List<Obstacle>()
   for needed in skill.prerequisites {
     invariant every obstacle in found {
-      obstacle is :needs(_, _, _) and obstacle.holds_back(carried, at, had)
+      obstacle is :needs(_, _, _) and obstacle.holds_back(carried, at, had, plan)
     }
 
     has = carried.ranks[needed.skill]
@@ -184,8 +216,10 @@ fn obstacles(carried: Build, at: Size, had: Rank) -> List<Obstacle> {
     if carried.ranks[rival] > 0 { found.push(:rival(skills[rival].name)) }
   }
 
+  later = later_rivals(carried, at, plan)
+  found.append(later.map(name => Obstacle.rival(name)))
   is_open = found.is_empty()
-  prove is_open == skill.is_open(carried.ranks[..at])
+  prove is_open == (skill.is_open(carried.ranks[..at]) and later.is_empty())
   if had > skill.max_rank { found.push(:capped(skill.max_rank)) }
 
   // Only the points can hold an open skill below its cap.
@@ -193,15 +227,37 @@ fn obstacles(carried: Build, at: Size, had: Rank) -> List<Obstacle> {
   found
 }
 
-// What a build spends on the skills that have these skills' ids.
-spec fn points_in(build: Build, skills: [Skill]) -> Int {
+// Names the build's skills that come after the one at this position, and rule it out. A plain carry
+// decides each skill before its later rivals, so there they're never a reason.
+fn later_rivals(carried: Build, at: Size, plan: Plan) -> List<Text> {
+  if plan is :carry { return [] }
+  var names = List<Text>()
+  for later, skill in carried.tree.skills {
+    if carried.ranks[later] > 0 and skill.rivals.has(at) { names.push(skill.name) }
+  }
+
+  names
+}
+
+// What a build spends on the skill that has this id, up to the rank that it `had`.
+spec fn points_in(build: Build, id: Str, had: Int) -> Int {
   range_list(0, build.ranks.size).sum(at => {
     skill = build.tree.skills[at]
-    if skills.any(other => other.id == skill.id) { build.ranks[at] * skill.cost } else { 0 }
+    if skill.id == id { min(build.ranks[at], had) * skill.cost } else { 0 }
   })
 }
 
-proof fn one_more_skill(build: Build, skills: [Skill], next: Skill) {
+// What a build spends on the skills that have these skills' ids, up to their original ranks.
+spec fn points_kept(original: Build, build: Build, skills: [Skill]) -> Int {
+  range_list(0, build.ranks.size).sum(at => {
+    skill = build.tree.skills[at]
+    kept = min(build.ranks[at], original.rank_of(skill.id))
+    if skills.any(other => other.id == skill.id) { kept * skill.cost } else { 0 }
+  })
+}
+
+proof fn one_more_skill(original: Build, build: Build, skills: [Skill], next: Skill) {
   require every skill in skills { skill.id != next.id }
-  claim points_in(build, skills + [next]) == points_in(build, skills) + points_in(build, [next])
+  claim points_kept(original, build, skills + [next])
+    == points_kept(original, build, skills) + points_in(build, next.id, original.rank_of(next.id))
 }

@@ -2,6 +2,7 @@
 import unicode
 import ./build { Build }
 import ./migration { Migration, Obstacle, Outcome }
+import ./purchases { Purchase }
 import ./tree { Skill, Tree }
 
 pub fn report(migration: Migration, new_code: Str) -> Text {
@@ -15,13 +16,14 @@ pub fn report(migration: Migration, new_code: Str) -> Text {
   claim result.contains(changes(migration.outcomes))
 
   (original, carried) = (migration.original, migration.carried)
-  sections = [
+  var sections: List<Text> = [
     "From {title(original.tree)}\nInto {title(carried.tree)}\n",
     section("Surviving skills", unicode.format_table(skill_rows(carried), [])),
     section("Changes", changes(migration.outcomes)),
-    closing(migration, new_code),
   ]
 
+  if migration.plan is :restore(_) { sections.push(section("Bought", receipt(migration.bought))) }
+  sections.push(closing(migration, new_code))
   sections.join("\n")
 }
 
@@ -163,4 +165,11 @@ fn explain(obstacle: Obstacle) -> Text {
     :rival(name) => "It can no longer be taken with {name}."
     :out_of_points => "The build's points ran out, at this season's costs."
   }
+}
+
+fn receipt(bought: [Purchase]) -> Text { bought.map(purchase => receipt_line(purchase)).join("") }
+
+fn receipt_line(purchase: Purchase) -> Text {
+  ranks = "rank {purchase.had} to {purchase.rank}"
+  "  {purchase.name}: {ranks}, {points(purchase.points)}, for {purchase.needed_by.join(" and ")}\n"
 }

@@ -1,8 +1,8 @@
 import random
-import ./helpers { build_in, random_build, random_tree }
+import ./helpers { build_in, random_build, random_favorites, random_tree }
 import ./player { expect_true_report }
 import ./seasons { released }
-import ./tree { Skill }
+import ./tree { Prerequisite, Skill }
 
 fn report_on(season: Int, ranks: [(Text, Int)]) -> Text {
   report(Migration(build_in(season, ranks), released[3]), "CODE")
@@ -83,6 +83,77 @@ test "all that a report says is true, between any two trees" (seed: u64) {
     migration = Migration(original, random_tree(edit rng))
     expect_true_report(report(migration, "CODE"), original, migration.carried, "CODE")
   }
+}
+
+test "all that a restored build's report says is true, between any two trees" (seed: u64) {
+  var rng = random.new(seed)
+  for _ in 0..40 {
+    original = random_build(random_tree(edit rng), edit rng)
+    tree = random_tree(edit rng)
+    for keep in [[], random_favorites(original, edit rng).map(skill => copy skill.name)] {
+      // restore.tests checks when these two are right.
+      migration = Migration(original, tree, :restore(keep)) catch :removed(_) | :does_not_fit(_) {
+        continue
+      }
+
+      text = report(migration, "CODE")
+      expect_true_report(text, original, migration.carried, "CODE", is_restored: true)
+    }
+  }
+}
+
+// Five skills with no rules between them.
+const easy = Tree {
+  season: 1,
+  name: "Easy",
+  budget: 15,
+  skills: ["A", "B", "C", "D", "E"].map(name => Skill { id: name, name, max_rank: 3, cost: 1 }),
+}
+
+test "later rivals follow the earlier ones, and are only given for a restored build" {
+  var skills = copy easy.skills
+  skills[1].max_rank = 2
+  skills[1].rivals = [0]
+  skills[2].rivals = [1]
+  skills[3].rivals = [1]
+  (original, tree) = (Build(easy, [1, 3, 1, 1, 0]), Tree { ..easy, skills })
+  expect report(Migration(original, tree, :restore(["D", "C"])), "CODE").contains("""
+    B: lost at rank 3, 3 points back
+        It can no longer be taken with A.
+        It can no longer be taken with C.
+        It can no longer be taken with D.
+        It now stops at rank 2.
+
+    Bought: none
+    """)
+  expect report(Migration(original, tree), "CODE").contains("""
+    B: lost at rank 3, 3 points back
+        It can no longer be taken with A.
+        It now stops at rank 2.
+
+    Originally spent
+    """)
+}
+
+test "a skill's entry stops at its original rank, and the rest is bought" {
+  var skills = copy easy.skills[..4]
+  skills[1] = Skill { ..skills[1], name: "Big B", cost: 2 }
+  skills[1].prerequisites = [Prerequisite { skill: 0, rank: 1 }]
+  skills[2].prerequisites = [Prerequisite { skill: 1, rank: 2 }]
+  skills[3].prerequisites = [Prerequisite { skill: 1, rank: 2 }]
+  skills[3].max_rank = 1
+  migration = Migration(Build(easy, [0, 1, 1, 3, 3]), Tree { ..easy, skills }, :restore([]))
+  text = report(migration, "CODE")
+  expect text.contains("  B: still rank 1, for 1 point more\n")
+  expect text.contains("""
+    Bought:
+      A: rank 0 to 1, 1 point, for Big B
+      Big B: rank 1 to 2, 2 points, for C and D
+
+    Originally spent: 8 points
+    Now spent: 7 points
+    Refunded: 1 point
+    """)
 }
 
 test "the largest ranks and costs are reported in full" {
