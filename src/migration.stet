@@ -2,6 +2,7 @@
 import ./build { Build }
 import ./carry { carry }
 import ./purchases { Purchase, purchases }
+import ./raise { cost_of_next_rank }
 import ./restore { restore }
 import ./tree { Cost, Rank, Skill, Tree }
 
@@ -33,6 +34,7 @@ pub data Outcome {
   kept: Rank,      // Any ranks above `had` are a purchase, and aren't counted here.
   refund: Refund,  // This is negative if what's kept has become dearer.
   obstacles: List<Obstacle>,
+  to_win_back: Int?,  // The points that rank 1 would take, with the prerequisites that it lacks.
 }
 
 // Whether this keeps the skill at a position of the carried build from the rank that it `had`.
@@ -167,10 +169,12 @@ fn outcome_of(before: Skill, had: Rank, carried: Build, plan: Plan) -> Outcome {
     kept: 0,
     refund: paid,
     obstacles: if had > 0 { [:removed] } else { [] },
+    to_win_back: none,
   }
 
   after = carried.tree.skills[at]
   kept = min(carried.ranks[at], had)
+  is_priced = plan is :restore(_) and had > 0 and not carried.has_prerequisites(at)
   Outcome {
     before,
     after,
@@ -178,6 +182,7 @@ fn outcome_of(before: Skill, had: Rank, carried: Build, plan: Plan) -> Outcome {
     kept,
     refund: paid - kept * after.cost,
     obstacles: if kept < had { obstacles(carried, at, had, plan) } else { [] },
+    to_win_back: if is_priced { cost_of_next_rank(carried, at) } else { none },
   }
 }
 

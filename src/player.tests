@@ -1,7 +1,7 @@
 // Reads a report as a player would, and checks it against two builds. It uses nothing from
 // migration.stet, purchases.stet or report.stet, so that it can't share their mistakes.
 import ./build { Build }
-import ./by_hand { ranks_in }
+import ./by_hand { lifted, obeys, ranks_in }
 import ./tree { Skill }
 
 // Expects the report to show `carried` and its code, and just how it differs from `original`.
@@ -195,6 +195,12 @@ fn reasons(carried: Build, at: Int, had: Int, is_restored: Bool) -> List<Text> {
   if had > skill.max_rank { notes.push("It now stops at rank {skill.max_rank}.") }
   if ranks[at] < allowed {
     notes.push("The build's points ran out, at this season's costs.")
+  }
+
+  if is_restored and notes.any(note => note.starts_with("It needs ")) {
+    won = lifted(carried.tree, ranks_in(carried.tree, carried), at, 1)
+    more = by_hand.cost(carried.tree, won) - price_of(carried)
+    if obeys(carried.tree, won) { notes.push("Winning back a rank would take {points(more)}.") }
   }
 
   notes

@@ -17,9 +17,18 @@ pub fn raise(build: Build, at: Size, wanted: Rank, points: Points) -> Build {
   raised
 }
 
+// Returns the further cost of this skill's next rank and all that it lacks, or none if no number of
+// points would do.
+pub fn cost_of_next_rank(build: Build, at: Size) -> Int? {
+  proved require at < build.ranks.size
+
+  ranks = try with_next_rank(build, at)
+  build.tree.cost_of(ranks) - build.spent()
+}
+
 // Returns the build's ranks with one more of this skill, and all that it lacks, whatever they cost.
 // That's none if a cap or a rival rules any of them out.
-pub fn with_next_rank(build: Build, at: Size) -> List<Rank>? {
+fn with_next_rank(build: Build, at: Size) -> List<Rank>? {
   proved require at < build.ranks.size
 
   if build.ranks[at] >= build.tree.skills[at].max_rank { return none }

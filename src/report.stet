@@ -100,8 +100,11 @@ fn change(outcome: Outcome) -> Text {
     or result.starts_with("  " + outcome.before.name + ": " + headline(outcome))
   claim result.is_empty() == not is_news(outcome)
 
-  notes = new_terms(outcome) + outcome.obstacles.map(obstacle => explain(obstacle))
+  var notes = new_terms(outcome) + outcome.obstacles.map(obstacle => explain(obstacle))
   if outcome.had == 0 or notes.is_empty() { return "" }
+  if outcome.to_win_back is some(cost) {
+    notes.push("Winning back a rank would take {points(cost)}.")
+  }
 
   var text = "  {outcome.before.name}: {headline(outcome)}\n"
   for at, note in notes {

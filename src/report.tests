@@ -156,6 +156,30 @@ test "a skill's entry stops at its original rank, and the rest is bought" {
     """)
 }
 
+test "a rank is priced however far over the budget it is, unless a cap or a rival rules it out" {
+  var skills = copy easy.skills
+  for at in 1..4 {
+    skills[at] = Skill { ..skills[at], max_rank: 1000, cost: 1000 }
+  }
+
+  for at in 2..5 {
+    skills[at].prerequisites = [Prerequisite { skill: at - 1, rank: 1000 }]
+  }
+
+  hindrance = each("none", "cap", "rival")
+  if hindrance == "cap" { skills[1].max_rank = 999 }
+  if hindrance == "rival" { skills[1].rivals = [0] }
+
+  migration = Migration(Build(easy, [1, 0, 0, 0, 3]), Tree { ..easy, skills }, :restore([]))
+  price = if hindrance == "none" {
+    "    Winning back a rank would take 3,000,001 points.\n"
+  } else {
+    ""
+  }
+
+  expect report(migration, "CODE").contains("which this build lacks.\n{price}\nBought: none")
+}
+
 test "the largest ranks and costs are reported in full" {
   skill = Skill { id: "might", name: "Might", max_rank: 1000, cost: 1000 }
   tree = Tree { season: 1, name: "Vast", budget: 1_000_000, skills: [skill] }
