@@ -1,4 +1,4 @@
-// sharecode CODE
+// sharecode CODE [--restore] [--keep NAME]...
 //
 // Reads a share code against its own season's tree, and carries its build into the current one.
 must only panic explicitly
@@ -7,26 +7,31 @@ import cli
 import io
 import system
 import ./build { Build }
-import ./carry { carry }
 import ./codes { NotABuild, code_of }
 import ./cross_check { Disagreement, confirm }
 import ./digits { Misspelling }
-import ./migration { Migration }
+import ./migration { Migration, Plan }
 import ./report { report }
 import ./restore { CannotKeep }
 import ./seasons { Seasons, released }
 
 // Carries a character build into the current season, and explains what no longer fits.
 data Options {
-  code: Text,  // a share code from any season
+  code: Text,        // a share code from any season
+  restore: Bool,     // spend the refund on the prerequisites that win lost skills back
+  keep: List<Text>,  // restore, and put this skill first
 }
 
-Options is cli.Cli { code as "CODE" }
+Options is cli.Cli { code as "CODE", keep as "--keep NAME" }
+
+fn Options.plan(self) -> Plan {
+  if @restore or not @keep.is_empty() { :restore(@keep) } else { :carry }
+}
 
 // Apart from the help, only `run` prints, so no later feature can get around its claims.
 claim never uses Stdout except [run, cli.read, cli.report]
 
-fn run(seasons: Seasons, code: Str) {
+fn run(seasons: Seasons, code: Str, plan: Plan) {
   // **All that's printed is a report whose two codes the old module has confirmed.**
   claim never uses Stdout except [io.write_stdout]
   claim before io.write_stdout(text) {
@@ -37,10 +42,15 @@ fn run(seasons: Seasons, code: Str) {
     confirm(code, migration.original) returned _ and confirm(new_code, migration.carried) returned _
   }
 
-  // **Every build's code gets one report,** unless the old module objects or the output fails.
+  // **Every build's code gets one report,** unless the old module objects, the output fails or a
+  // named skill can't be kept.
   claim every build: Build {
     if seasons.has(build.tree) and code == code_of(build) {
-      confirm(code, build) called and (succeeds or confirm failed _ or io.write_stdout failed _)
+      confirm(code, build) called
+        and (succeeds
+          or confirm failed _
+          or io.write_stdout failed _
+          or (plan is :restore(keep) and keep.size > 0 and fails CannotKeep))
     }
   }
 
@@ -54,12 +64,13 @@ fn run(seasons: Seasons, code: Str) {
       and code == code_of(migration.original)
       and new_code == code_of(migration.carried)
       and migration.carried.tree == seasons[seasons.size - 1]
-      and migration.carried == carry(migration.original, migration.carried.tree)
+      and migration.plan == plan
+      and migration.carried == plan.apply(migration.original, migration.carried.tree)
   }
 
   original = codes.decode(seasons, code)
   confirm(code, original)
-  migration = Migration(original, seasons[seasons.size - 1])
+  migration = Migration(original, seasons[seasons.size - 1], plan)
   new_code = codes.encode(migration.carried)
   confirm(new_code, migration.carried)
   io.write_stdout(report(migration, new_code))
@@ -103,9 +114,10 @@ fn refuse_name(problem: CannotKeep) -> u8 {
 
 fn main() -> u8 {
   // The code is always run, once and just as it was typed, and exits with 0 just if that succeeds.
-  claim before run(seasons, code) {
-    seasons == released
-      and any cli.read<Options>(_, _, _, _, _) returned options { code == options.code }
+  claim before run(seasons, code, plan) {
+    seasons == released and any cli.read<Options>(_, _, _, _, _) returned options {
+      code == options.code and plan == options.plan()
+    }
   }
 
   claim cli.read called and run.calls.size <= 1
@@ -114,7 +126,7 @@ fn main() -> u8 {
   claim if run returned _ { result == 0 }
 
   options = cli.read<Options>("sharecode") catch e { return cli.report(e) }
-  run(released, options.code) catch e {
+  run(released, options.code, options.plan()) catch e {
     return match e {
       Misspelling(misspelling) => complain(1, describe_misspelling(misspelling))
       NotABuild(problem) => complain(1, describe_number(problem))

@@ -2,20 +2,22 @@
 import glue
 import random
 import system { FakeEnv, FakeLog, FakeStdout }
+import ./by_hand
 import ./carry { carry }
-import ./helpers { empty_code, random_build }
+import ./helpers { empty_code, random_build, random_favorites }
 import ./old_module { OldBuild, OldModule }
 import ./player { expect_true_report }
 
 with Env = FakeEnv.new(), Log = FakeLog.new(), Stdout, Console = FakeStdout.new()
 
-fn run_on(code: Str) -> u8 {
+fn run_on(code: Str, options: [Text] = []) -> u8 {
   Env.arguments = [code]
+  Env.arguments.extend(options)
   main()
 }
 
 test "an old code is carried over, and the old module is asked about both codes" {
-  run(copy released[..4], "5HM4YR")
+  run(copy released[..4], "5HM4YR", :carry)
   expect Log.lines.is_empty()
   expect Stdout.out == """
     From season 1, First Light
@@ -117,3 +119,257 @@ test "nothing is printed if the old module fails at any of its four calls" {
 }
 
 test "a missing code is a mistake in the command line" { expect main() == 2 }
+
+test "a refund wins a skill back" {
+  run(copy released[..4], "5HM4YR", :restore([]))
+  expect Stdout.out == """
+    From season 1, First Light
+    Into season 4, The Long Night
+
+    Surviving skills:
+      Swordplay  rank 4 of 5  4 points
+      Riposte    rank 1 of 3  2 points
+
+    Changes:
+      Parry: lost at rank 2, 2 points back
+        It's no longer in the tree.
+
+    Bought:
+      Swordplay: rank 3 to 4, 1 point, for Riposte
+
+    Originally spent: 7 points
+    Now spent: 6 points
+    Refunded: 1 point
+
+    New code: 5MDEPY
+
+    """
+  expect OldModule.decode.calls.map(call => call.args.code) == ["5HM4YR", "5MDEPY"]
+}
+
+test "several skills are won back, until the points run out" {
+  run(copy released[..4], "66CMCMDW44", :restore([]))
+  expect Stdout.out == """
+    From season 2, The Drowned Coast
+    Into season 4, The Long Night
+
+    Surviving skills:
+      Focus           rank 3 of 5  3 points
+      Agility         rank 3 of 5  3 points
+      Swordplay       rank 4 of 5  4 points
+      Riposte         rank 2 of 3  4 points
+      Blink           rank 1 of 1  2 points
+      Tracking        rank 3 of 5  3 points
+      Beast Lore      rank 1 of 3  1 point
+      Wolf Companion  rank 3 of 3  6 points
+
+    Changes:
+      Parry: lost at rank 2, 2 points back
+        It's no longer in the tree.
+      Pack Leader: lost at rank 1, 4 points back
+        The build's points ran out, at this season's costs.
+
+    Bought:
+      Agility: rank 1 to 3, 2 points, for Blink
+      Swordplay: rank 1 to 4, 3 points, for Riposte
+      Beast Lore: rank 0 to 1, 1 point, for Wolf Companion
+
+    Originally spent: 26 points
+    Now spent: 26 points
+    Refunded: 0 points
+
+    New code: XSFZWTDFHE
+
+    """
+}
+
+test "a named skill goes first, and the one that it crowds out is priced" {
+  run(copy released[..4], "66CMCMDW44", :restore(["Pack Leader"]))
+  expect Stdout.out == """
+    From season 2, The Drowned Coast
+    Into season 4, The Long Night
+
+    Surviving skills:
+      Focus           rank 3 of 5  3 points
+      Agility         rank 1 of 5  1 point
+      Swordplay       rank 4 of 5  4 points
+      Riposte         rank 2 of 3  4 points
+      Tracking        rank 3 of 5  3 points
+      Beast Lore      rank 1 of 3  1 point
+      Wolf Companion  rank 3 of 3  6 points
+      Pack Leader     rank 1 of 1  4 points
+
+    Changes:
+      Parry: lost at rank 2, 2 points back
+        It's no longer in the tree.
+      Blink: lost at rank 1, 2 points back
+        It needs Agility at rank 3, and this build has rank 1.
+        Winning back a rank would take 4 points.
+
+    Bought:
+      Swordplay: rank 1 to 4, 3 points, for Riposte
+      Beast Lore: rank 0 to 1, 1 point, for Wolf Companion
+
+    Originally spent: 26 points
+    Now spent: 26 points
+    Refunded: 0 points
+
+    New code: 33YRPEZS6Z8
+
+    """
+}
+
+test "names choose between rivals, in any case and from either season" {
+  run(copy released[..4], "372K6WF9", :restore(["ice armor", "Kindle", "SPARK"]))
+  expect Stdout.out == """
+    From season 1, First Light
+    Into season 4, The Long Night
+
+    Surviving skills:
+      Focus      rank 2 of 5  2 points
+      Kindle     rank 2 of 5  2 points
+      Frostbite  rank 2 of 5  2 points
+      Ice Armor  rank 2 of 3  2 points
+
+    Changes:
+      Spark: still rank 2
+        It's now called Kindle.
+      Fireball: lost at rank 3, 6 points back
+        A rank now costs 3 points instead of 2.
+        It can no longer be taken with Ice Armor.
+      Wildfire: lost at rank 1, 2 points back
+        It needs Fireball at rank 3, which this build lacks.
+
+    Bought: none
+
+    Originally spent: 16 points
+    Now spent: 8 points
+    Refunded: 8 points
+
+    New code: 367QBM2N
+
+    """
+}
+
+test "a named skill is paid for before a dearer one" {
+  run(copy released[..4], "9VKSDNK", :restore(["Tracking"]))
+  expect Stdout.out == """
+    From season 1, First Light
+    Into season 4, The Long Night
+
+    Surviving skills:
+      Focus     rank 1 of 5  1 point
+      Kindle    rank 2 of 5  2 points
+      Fireball  rank 2 of 5  6 points
+      Tracking  rank 3 of 5  3 points
+
+    Changes:
+      Spark: still rank 2
+        It's now called Kindle.
+      Fireball: down from rank 3 to 2
+        A rank now costs 3 points instead of 2.
+        The build's points ran out, at this season's costs.
+
+    Bought: none
+
+    Originally spent: 12 points
+    Now spent: 12 points
+    Refunded: 0 points
+
+    New code: AGZ6D59
+
+    """
+}
+
+test "winning back a rank takes all the prerequisites that it lacks" {
+  run(copy released[..4], "486EBTXY", :restore([]))
+  expect Stdout.out == """
+    From season 1, First Light
+    Into season 4, The Long Night
+
+    Surviving skills:
+      Focus     rank 1 of 5  1 point
+      Kindle    rank 2 of 5  2 points
+      Fireball  rank 5 of 5  15 points
+
+    Changes:
+      Spark: still rank 2
+        It's now called Kindle.
+      Fireball: still rank 5, for 5 points more
+        A rank now costs 3 points instead of 2.
+      Tracking: lost at rank 3, 3 points back
+        The build's points ran out, at this season's costs.
+      Wolf Companion: lost at rank 1, 2 points back
+        It needs Tracking at rank 3, which this build lacks.
+        It needs Beast Lore at rank 1, which this build lacks.
+        Winning back a rank would take 6 points.
+
+    Bought: none
+
+    Originally spent: 18 points
+    Now spent: 18 points
+    Refunded: 0 points
+
+    New code: 48ZAK9F
+
+    """
+}
+
+test "any code is restored as its options ask, and the report shows the new code's build" (
+  seed: u64,
+) {
+  var rng = random.new(seed)
+  current = released[released.size - 1]
+  for tree in released {
+    original = random_build(tree, edit rng)
+    favorites = random_favorites(original, edit rng)
+    var options = List<Text>()
+    for skill in favorites { options.append(["--keep", skill.name]) }
+    if favorites.is_empty() or rng.below(2) == 0 { options.push("--restore") }
+    Stdout.out.clear()
+    exit_code = run_on(codes.encode(original), options)
+
+    expected = by_hand.restored(original, current, favorites.map(skill => copy skill.id)) catch _ {
+      expect exit_code == 5 and Stdout.out.is_empty()
+      continue
+    }
+
+    expect exit_code == 0
+    printed = Stdout.out.utf8_lossy()
+    (_, some(new_code)) = printed.trim_end().cut_text("New code: ") else panic("no new code")
+    in_new_code = codes.decode(released, new_code)
+    expect by_hand.ranks_in(current, in_new_code) == expected
+    expect_true_report(printed, original, in_new_code, new_code, is_restored: true)
+  }
+}
+
+test "a bad code is refused first, then a wrong name, and then a skill that can't be kept" {
+  (code, first, second, exit_code, message) = each(
+    ("5HM4YS", "Parry", "Fireball", 1, "the check character doesn't match, so look for a typo"),
+    ("5HM4YR", "Parry", "Fireball", 2, `this build has no skill called "Fireball"`),
+    ("5HM4YR", "", "Fireball", 2, `this build has no skill called ""`),
+    ("5HM4YR", "pARRY", "Parry", 5, `can't keep "pARRY", since it's no longer in the tree`),
+  )
+
+  expect run_on(code, ["--keep", first, "--keep", second]) == exit_code
+  expect Stdout.out.is_empty() and Log.lines == ["sharecode: {message}"]
+}
+
+test "a skill can't be kept beside one that needs its rival" {
+  run(copy released[..4], "372K6WF9", :restore([
+    "Wildfire", "Ice Armor",
+  ])) catch CannotKeep(problem) {
+    expect refuse_name(problem) == 5
+  }
+
+  expect Stdout.out.is_empty()
+  expect Log.lines == [
+    `sharecode: can't keep "Ice Armor", since the tree's rules and the points left allow no rank`,
+  ]
+}
+
+test "nothing is printed if the old module disagrees about a restored build's code" {
+  OldModule.encode.answer_next("3N")
+  OldModule.encode.answer_next("67H")
+  expect run_on("3N", ["--restore"]) == 3 and Stdout.out.is_empty()
+}

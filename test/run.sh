@@ -19,6 +19,20 @@ expect_exit 0 "$new_code"
 grep -qx 'Changes: none' out
 grep -qx "New code: $new_code" out
 
+# So does a restored build's. Naming a skill 20,000 times is the same as naming it once.
+expect_exit 0 DBVYVPC9Y6Q9ME --keep focus
+mv out once
+expect_exit 0 --restore DBVYVPC9Y6Q9ME $(yes -- '--keep FOCUS' | head -n 20000)
+cmp out once
+new_code=$(sed -n 's/^New code: //p' out)
+expect_exit 0 "$new_code" --restore
+grep -qx 'Bought: none' out
+grep -qx "New code: $new_code" out
+
+expect_exit 5 5HM4YR --keep parry
+grep -q '"parry"' err
+test ! -s out
+
 expect_exit 1 DBVYVPC9Y6Q9MF
 grep -q 'check character' err
 test ! -s out
