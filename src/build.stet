@@ -32,3 +32,7 @@ pub fn Build.has_prerequisites(self, at: Size) -> Bool {
 
   @tree.skills[at].prerequisites.all(needed => @ranks[needed.skill] >= needed.rank)
 }
+
+pub spec fn Build.has_later_rival(self, at: Int) -> Bool {
+  any later, skill in @tree.skills { @ranks[later] > 0 and skill.rivals.has(at) }
+}

@@ -50,7 +50,7 @@ fn run(seasons: Seasons, code: Str, plan: Plan) {
         and (succeeds
           or confirm failed _
           or io.write_stdout failed _
-          or (plan is :restore(keep) and keep.size > 0 and fails CannotKeep))
+          or (plan.names_a_skill() and fails CannotKeep))
     }
   }
 

@@ -1,7 +1,7 @@
 // A build before and after it's carried over, with what became of each skill, and why.
 import ./build { Build }
 import ./carry { carry }
-import ./purchases { Purchase, purchases }
+import ./purchases { Purchase, points_bought, purchases }
 import ./raise { cost_of_next_rank }
 import ./restore { restore }
 import ./tree { Cost, Rank, Skill, Tree }
@@ -9,7 +9,20 @@ import ./tree { Cost, Rank, Skill, Tree }
 // How the player wants the build brought into the new tree.
 pub type Plan = carry | restore(keep: List<Text>)
 
+pub spec fn Plan.names_a_skill(self) -> Bool { self is :restore(keep) and keep.size > 0 }
+
 pub fn Plan.apply(self, original: Build, tree: Tree) -> Build {
+  // Points aren't refunded while they could buy back a lost rank that the rules allow.
+  claim if succeeds {
+    every at, skill in tree.skills {
+      if result.ranks[at] < original.rank_of(skill.id)
+          and skill.allows(result.ranks[at] + 1, result.ranks[..at])
+          and later_rivals(result, at, self).is_empty() {
+        result.price() + skill.cost > min(original.price(), tree.budget)
+      }
+    }
+  }
+
   match self {
     :carry => carry(original, tree)
     :restore(keep) => restore(original, tree, keep)
@@ -122,6 +135,7 @@ pub spec fn net_refund(outcomes: [Outcome], bought: [Purchase]) -> Int {
 }
 
 pub fn Migration.new(original: Build, tree: Tree, plan: Plan = :carry) -> Migration {
+  claim succeeds or plan.names_a_skill()
   claim if succeeds {
     result.original == original
       and result.plan == plan
@@ -141,6 +155,7 @@ pub fn Migration.new(original: Build, tree: Tree, plan: Plan = :carry) -> Migrat
     outcomes.push(outcome_of(skill, original.ranks[at], carried, plan))
   }
 
+  proof every_rank_is_kept_or_bought(original, carried)
   Migration { original, plan, carried, outcomes, bought: purchases(original, carried) }
 }
 
@@ -235,6 +250,16 @@ fn obstacles(carried: Build, at: Size, had: Rank, plan: Plan) -> List<Obstacle> 
 // Names the build's skills that come after the one at this position, and rule it out. A plain carry
 // decides each skill before its later rivals, so there they're never a reason.
 fn later_rivals(carried: Build, at: Size, plan: Plan) -> List<Text> {
+  // The claims about obstacles use this too, so they couldn't catch a mistake in it.
+  claim result.is_empty() == (plan is :carry or not carried.has_later_rival(at))
+  claim if plan is :restore(_) {
+    every name: Text {
+      result.has(name) == any later, skill in carried.tree.skills {
+        skill.name == name and carried.ranks[later] > 0 and skill.rivals.has(at)
+      }
+    }
+  }
+
   if plan is :carry { return [] }
   var names = List<Text>()
   for later, skill in carried.tree.skills {
@@ -265,4 +290,9 @@ proof fn one_more_skill(original: Build, build: Build, skills: [Skill], next: Sk
   require every skill in skills { skill.id != next.id }
   claim points_kept(original, build, skills + [next])
     == points_kept(original, build, skills) + points_in(build, next.id, original.rank_of(next.id))
+}
+
+proof fn every_rank_is_kept_or_bought(original: Build, build: Build) {
+  claim build.price()
+    == points_kept(original, build, original.tree.skills) + points_bought(original, build)
 }

@@ -59,6 +59,29 @@ pub spec fn Tree.allows(self, ranks: [Rank]) -> Bool {
     and every at in 0..ranks.size { @skills[at].allows(ranks[at], ranks[..at]) }
 }
 
+// Whether these ranks would be a whole build, given an unlimited budget.
+pub spec fn Tree.allows_at_any_price(self, ranks: [Rank]) -> Bool {
+  ranks.size == @skills.size
+    and every at in 0..ranks.size { @skills[at].allows(ranks[at], ranks[..at]) }
+}
+
+// Whether the skill at `later` is taken, and directly needs every rank of the one at `at`.
+pub spec fn Tree.relies_on(self, ranks: [Rank], later: Int, at: Int) -> Bool {
+  0 <= at < later < min(ranks.size, @skills.size)
+    and ranks[later] > 0
+    and any needed in @skills[later].prerequisites {
+      needed.skill == at and needed.rank == ranks[at]
+    }
+}
+
+pub spec fn Tree.is_needed(self, ranks: [Rank], at: Int) -> Bool {
+  any later in 0..ranks.size { @relies_on(ranks, later, at) }
+}
+
+pub spec fn covers(higher: [Rank], lower: [Rank]) -> Bool {
+  higher.size == lower.size and every at in 0..lower.size { higher[at] >= lower[at] }
+}
+
 pub spec fn Skill.allows(self, rank: Int, earlier: [Rank]) -> Bool {
   rank == 0 or (rank <= @max_rank and @is_open(earlier))
 }
@@ -137,4 +160,9 @@ pub proof fn Tree.allows_one_more(self, earlier: [Rank], rank: Rank) {
 pub proof fn Tree.allows_start(self, ranks: [Rank], size: Int) {
   require @allows(ranks), 0 <= size <= ranks.size
   claim @allows(ranks[..size]) and @price(ranks[..size]) <= @price(ranks)
+}
+
+pub proof fn Tree.more_costs_more(self, higher: [Rank], lower: [Rank]) {
+  require covers(higher, lower)
+  claim @price(higher) >= @price(lower)
 }
