@@ -1,7 +1,10 @@
 // Carries a build into another season's tree, and spends its refund on winning lost skills back.
+part proofs/restore
+
 import ./build { Build }
+import ./carry { carry }
 import ./names { id_named }
-import ./raise { an_open_rank_is_too_dear, is_out_of_reach, raise }
+import ./raise { an_open_rank_is_too_dear, is_a_raise, is_out_of_reach, raise }
 import ./tree { Tree, covers }
 
 // Each of these has the name as it was typed.
@@ -11,6 +14,20 @@ pub type CannotKeep = not_in_build(Text) | removed(Text) | does_not_fit(Text)
 pub fn restore(original: Build, tree: Tree, keep: [Text]) -> Build {
   claim if keep.is_empty() { succeeds }
   claim if succeeds { result.tree == tree and result.price() <= original.price() }
+
+  // **A rank is only gained where a surviving original skill needs it.**
+  claim every at, skill in tree.skills {
+    if succeeds and result.ranks[at] > original.rank_of(skill.id) {
+      serves_a_survivor(original, result, at)
+    }
+  } by {
+    a_gain_serves_a_survivor(original, result, at)
+  }
+
+  // **With no names, every rank that a plain carry keeps is kept.**
+  claim if keep.is_empty() and carry(original, tree) returns carried {
+    succeeds and covers(result.ranks, carried.ranks)
+  }
 
   // **No lost rank could still be won back from the refund,** whatever else were bought for it.
   claim if succeeds {
@@ -40,21 +57,42 @@ pub fn restore(original: Build, tree: Tree, keep: [Text]) -> Build {
   var build = Build(tree, List.filled(tree.skills.size, 0))
   for turn, id in ids {
     invariant build.tree == tree and build.price() <= points
+    invariant gains_are_needed(original, build)
 
     at = tree.position_of(id) else fail CannotKeep.removed(keep[turn])
     build = raise(build, at, original.rank_of(id), points)
     if build.ranks[at] == 0 { fail CannotKeep.does_not_fit(keep[turn]) }
   }
 
+  spec plain = carry(original, tree)
+  spec follows_plain = keep.is_empty() and carry(original, tree) returns _
+
   // Skills that need nothing bought go first, so that winning one back never costs another a rank.
   for at, skill in tree.skills {
     invariant build.tree == tree and build.price() <= points
+    invariant gains_are_needed(original, build)
+    invariant if follows_plain { is_start_of(plain, build, at) }
 
+    spec before = build
     if build.has_prerequisites(at) { build = raise(build, at, original.rank_of(skill.id), points) }
+    prove if follows_plain {
+      build.ranks == before.ranks.with_item_at(at, build.ranks[at])
+    }
+
+    prove if follows_plain { build.ranks[..at] == plain.ranks[..at] }
+    prove if follows_plain { build.ranks[at] <= plain.ranks[at] } by {
+      within_the_ceiling(build, at, points)
+    }
+
+    prove if follows_plain { build.ranks[at] >= plain.ranks[at] } by {
+      in_reach_of_a_start(plain, build, at, points)
+    }
   }
 
   for at, skill in tree.skills {
     invariant build.tree == tree and build.price() <= points
+    invariant gains_are_needed(original, build)
+    invariant if follows_plain { covers(build.ranks, plain.ranks) }
     invariant every done in 0..at {
       build.ranks[done] >= original.rank_of(tree.skills[done].id)
         or is_out_of_reach(build, done, points)
@@ -64,4 +102,15 @@ pub fn restore(original: Build, tree: Tree, keep: [Text]) -> Build {
   }
 
   build
+}
+
+// Whether one of the original skills is in the build, and needs every rank of the one at this
+// position, directly or through other prerequisites.
+pub spec fn serves_a_survivor(original: Build, build: Build, at: Int) -> Bool {
+  decreases build.ranks.size - at
+
+  any later, skill in build.tree.skills {
+    build.tree.relies_on(build.ranks, later, at)
+      and (original.rank_of(skill.id) > 0 or serves_a_survivor(original, build, later))
+  }
 }
