@@ -25,6 +25,10 @@ data Options {
 Options is cli.Cli { code as "CODE", keep as "--keep NAME" }
 
 fn Options.plan(self) -> Plan {
+  // The claims of `main` use this too, so they couldn't catch a mistake in it.
+  claim (result is :carry) == (not @restore and @keep.size == 0)
+  claim if result is :restore(names) { names == @keep }
+
   if @restore or not @keep.is_empty() { :restore(@keep) } else { :carry }
 }
 

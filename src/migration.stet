@@ -2,7 +2,7 @@
 import ./build { Build }
 import ./carry { carry }
 import ./purchases { Purchase, points_bought, purchases }
-import ./raise { cost_of_next_rank }
+import ./raise { cost_of_next_rank, is_cheapest_raise }
 import ./restore { restore }
 import ./tree { Cost, Rank, Skill, Tree }
 
@@ -86,6 +86,17 @@ pub spec fn Outcome.has_its_reasons(self, carried: Build, plan: Plan) -> Bool {
   }
 }
 
+// Only a restored build's lost skills are priced, and only those that lack a prerequisite.
+pub spec fn Outcome.has_its_price(self, carried: Build, plan: Plan) -> Bool {
+  at = carried.tree.position_of(@before.id) else return @to_win_back is none
+  lacks_one = any needed in carried.tree.skills[at].prerequisites {
+    carried.ranks[needed.skill] < needed.rank
+  }
+
+  if plan is :carry or @kept >= @had or not lacks_one { return @to_win_back is none }
+  is_cheapest_raise(@to_win_back, carried, at)
+}
+
 // There's an outcome for each skill of the original tree, in its order.
 pub type Migration {
   pub readonly original: Build,
@@ -121,6 +132,9 @@ pub type Migration {
     outcome.obstacles.is_empty() == (outcome.kept >= outcome.had)
       and outcome.has_its_reasons(@carried, @plan)
   }
+
+  // The cost of winning a rank back is the least that would do it, and is given if any would.
+  claim every outcome in @outcomes { outcome.has_its_price(@carried, @plan) }
 
   // The points are only blamed if those that are left can't buy one more rank.
   claim every outcome in @outcomes {
@@ -175,6 +189,7 @@ fn outcome_of(before: Skill, had: Rank, carried: Build, plan: Plan) -> Outcome {
   // Every lost rank has a reason.
   claim result.obstacles.is_empty() == (result.kept >= had)
   claim result.has_its_reasons(carried, plan)
+  claim result.has_its_price(carried, plan)
 
   paid = had * before.cost
   at = carried.tree.position_of(before.id) else return Outcome {

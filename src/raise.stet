@@ -18,6 +18,14 @@ pub spec fn is_out_of_reach(build: Build, at: Int, points: Int) -> Bool {
   }
 }
 
+// Whether this is the least that another rank of this skill would add to the build's price, or is
+// none if there's no way to get one.
+pub spec fn is_cheapest_raise(cost: Int?, build: Build, at: Int) -> Bool {
+  more = cost else return every ranks: List<Rank> { not is_a_raise(ranks, build, at) }
+  is_out_of_reach(build, at, build.price() + more - 1)
+    and not is_out_of_reach(build, at, build.price() + more)
+}
+
 // Gives the skill at this position the highest rank up to `wanted` that fits, if the whole build
 // may cost `points`. A rank only fits if those below it do, so they're bought one at a time.
 pub fn raise(build: Build, at: Size, wanted: Rank, points: Points) -> Build {
@@ -45,17 +53,7 @@ pub fn raise(build: Build, at: Size, wanted: Rank, points: Points) -> Build {
 // points would do.
 pub fn cost_of_next_rank(build: Build, at: Size) -> Int? {
   proved require at < build.ranks.size
-  claim every ranks: List<Rank> {
-    if is_a_raise(ranks, build, at) {
-      result is some(cost) and build.price() + cost <= build.tree.price(ranks)
-    }
-  }
-
-  claim if result is some(cost) {
-    any ranks: List<Rank> {
-      is_a_raise(ranks, build, at) and build.price() + cost == build.tree.price(ranks)
-    }
-  }
+  claim is_cheapest_raise(result, build, at)
 
   ranks = try with_next_rank(build, at)
   build.tree.cost_of(ranks) - build.spent()

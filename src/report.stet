@@ -14,6 +14,7 @@ pub fn report(migration: Migration, new_code: Str) -> Text {
   // It lists the carried build's skills, and what became of each of the player's own.
   claim result.contains(unicode.format_table(skill_rows(migration.carried), []))
   claim result.contains(changes(migration.outcomes))
+  claim if migration.plan is :restore(_) { result.contains(receipt(migration.bought)) }
 
   (original, carried) = (migration.original, migration.carried)
   var sections: List<Text> = [
@@ -96,15 +97,14 @@ fn change(outcome: Outcome) -> Text {
     every obstacle in outcome.obstacles { result.contains(explain(obstacle)) }
   }
 
+  claim if is_news(outcome) and outcome.to_win_back is some(cost) { result.contains(offer(cost)) }
   claim result.is_empty()
     or result.starts_with("  " + outcome.before.name + ": " + headline(outcome))
   claim result.is_empty() == not is_news(outcome)
 
   var notes = new_terms(outcome) + outcome.obstacles.map(obstacle => explain(obstacle))
   if outcome.had == 0 or notes.is_empty() { return "" }
-  if outcome.to_win_back is some(cost) {
-    notes.push("Winning back a rank would take {points(cost)}.")
-  }
+  if outcome.to_win_back is some(cost) { notes.push(offer(cost)) }
 
   var text = "  {outcome.before.name}: {headline(outcome)}\n"
   for at, note in notes {
@@ -170,9 +170,17 @@ fn explain(obstacle: Obstacle) -> Text {
   }
 }
 
-fn receipt(bought: [Purchase]) -> Text { bought.map(purchase => receipt_line(purchase)).join("") }
+fn offer(cost: Int) -> Text { "Winning back a rank would take {points(cost)}." }
+
+fn receipt(bought: [Purchase]) -> Text {
+  claim every purchase in bought { result.contains(receipt_line(purchase)) }
+
+  bought.map(purchase => receipt_line(purchase)).join("")
+}
 
 fn receipt_line(purchase: Purchase) -> Text {
+  claim result.starts_with("  " + purchase.name + ": ")
+
   ranks = "rank {purchase.had} to {purchase.rank}"
   "  {purchase.name}: {ranks}, {points(purchase.points)}, for {purchase.needed_by.join(" and ")}\n"
 }

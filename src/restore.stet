@@ -15,6 +15,13 @@ pub fn restore(original: Build, tree: Tree, keep: [Text]) -> Build {
   claim if keep.is_empty() { succeeds }
   claim if succeeds { result.tree == tree and result.price() <= original.price() }
 
+  // Each named skill has a rank.
+  claim every name in keep {
+    if succeeds {
+      id_named(name, original, tree) is some(id) and result.rank_of(id) > 0
+    }
+  }
+
   // **A rank is only gained where a surviving original skill needs it.**
   claim every at, skill in tree.skills {
     if succeeds and result.ranks[at] > original.rank_of(skill.id) {
@@ -58,6 +65,7 @@ pub fn restore(original: Build, tree: Tree, keep: [Text]) -> Build {
   for turn, id in ids {
     invariant build.tree == tree and build.price() <= points
     invariant gains_are_needed(original, build)
+    invariant every done in ids[..turn] { build.rank_of(done) > 0 }
 
     at = tree.position_of(id) else fail CannotKeep.removed(keep[turn])
     build = raise(build, at, original.rank_of(id), points)
@@ -71,6 +79,7 @@ pub fn restore(original: Build, tree: Tree, keep: [Text]) -> Build {
   for at, skill in tree.skills {
     invariant build.tree == tree and build.price() <= points
     invariant gains_are_needed(original, build)
+    invariant every id in ids { build.rank_of(id) > 0 }
     invariant if follows_plain { is_start_of(plain, build, at) }
 
     spec before = build
@@ -92,6 +101,7 @@ pub fn restore(original: Build, tree: Tree, keep: [Text]) -> Build {
   for at, skill in tree.skills {
     invariant build.tree == tree and build.price() <= points
     invariant gains_are_needed(original, build)
+    invariant every id in ids { build.rank_of(id) > 0 }
     invariant if follows_plain { covers(build.ranks, plain.ranks) }
     invariant every done in 0..at {
       build.ranks[done] >= original.rank_of(tree.skills[done].id)
