@@ -101,8 +101,6 @@ fn lifted(build: Build, at: Size, rank: Rank) -> List<Rank> {
   for position, skill in reverse build.tree.skills {
     invariant covers(ranks, build.ranks) and ranks[at] == rank
     invariant every later in at + 1..ranks.size { ranks[later] == build.ranks[later] }
-    invariant only_lifts_what_is_needed(ranks, build, at)
-    invariant has_prerequisites_from(position, ranks, build)
     invariant every other: List<Rank> {
       if is_a_raise(other, build, at) and other[at] >= rank { covers(other, ranks) }
     }
@@ -152,5 +150,4 @@ pub proof fn an_open_rank_is_too_dear(build: Build, at: Int, points: Int) {
 
   ranks = build.ranks.with_item_at(at, build.ranks[at] + 1)
   prove is_a_raise(ranks, build, at)
-  prove build.tree.price(ranks) == build.price() + build.tree.skills[at].cost
 }

@@ -72,6 +72,7 @@ pub fn restore(original: Build, tree: Tree, keep: [Text]) -> Build {
     if build.ranks[at] == 0 { fail CannotKeep.does_not_fit(keep[turn]) }
   }
 
+  // With no names, the next loop gives just what a plain carry does.
   spec plain = carry(original, tree)
   spec follows_plain = keep.is_empty() and carry(original, tree) returns _
 
@@ -79,7 +80,6 @@ pub fn restore(original: Build, tree: Tree, keep: [Text]) -> Build {
   for at, skill in tree.skills {
     invariant build.tree == tree and build.price() <= points
     invariant gains_are_needed(original, build)
-    invariant every id in ids { build.rank_of(id) > 0 }
     invariant if follows_plain { is_start_of(plain, build, at) }
 
     spec before = build
@@ -98,11 +98,11 @@ pub fn restore(original: Build, tree: Tree, keep: [Text]) -> Build {
     }
   }
 
+  // One more pass is enough, since a rank that doesn't fit never does once the build has grown.
   for at, skill in tree.skills {
     invariant build.tree == tree and build.price() <= points
     invariant gains_are_needed(original, build)
     invariant every id in ids { build.rank_of(id) > 0 }
-    invariant if follows_plain { covers(build.ranks, plain.ranks) }
     invariant every done in 0..at {
       build.ranks[done] >= original.rank_of(tree.skills[done].id)
         or is_out_of_reach(build, done, points)

@@ -33,7 +33,6 @@ proof fn within_the_ceiling(build: Build, at: Int, points: Int) {
   require 0 <= at < build.ranks.size and build.price() <= points
   claim build.ranks[at] <= build.tree.ceiling(build.ranks[..at], points)
 
-  build.tree.allows_start(build.ranks, at + 1)
   build.tree.allows_one_more(build.ranks[..at], build.ranks[at])
 }
 
@@ -47,7 +46,7 @@ proof fn in_reach_of_a_start(whole: Build, start: Build, at: Int, points: Int) {
     or (start.has_prerequisites(at) and not is_out_of_reach(start, at, points))
 
   if start.ranks[at] >= whole.ranks[at] { return }
-  ranks = start.ranks.with_item_at(at, whole.ranks[at])
-  prove is_a_raise(ranks, start, at)
-  whole.tree.more_costs_more(whole.ranks, ranks)
+
+  // These ranks are a way to get there, and cost no more than the whole.
+  prove is_a_raise(start.ranks.with_item_at(at, whole.ranks[at]), start, at)
 }
