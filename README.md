@@ -27,8 +27,36 @@ main.foreign beside the program.
     New code: 34ERH6
 
 `DBVYVPC9Y6Q9ME` is a larger build to try. The exit code is 1 for a code that isn't valid, 2 for a
-wrong command line or an old module that can't start, 3 if the old module disagrees, 4 if the report
-couldn't be written, and 101 if the old module crashed or the help couldn't be written.
+wrong command line, a NAME that isn't in the build or an old module that can't start, 3 if the old module
+disagrees, 4 if the report couldn't be written, 5 if a named skill can't be kept, and 101 if the old module
+crashed or the help couldn't be written.
+
+## Winning skills back
+`--restore` spends the refund on the prerequisites that lost skills now need. `tmp/main 5HM4YR --restore`
+keeps Riposte, and says what that took:
+
+    Bought:
+      Swordplay: rank 3 to 4, 1 point, for Riposte
+
+`--keep NAME` restores too, and puts that skill first, which chooses between rivals, or between skills that
+the points can't all pay for. It can be repeated, as in `tmp/main 372K6WF9 --keep "ice armor" --keep Kindle`.
+NAME is one of the build's skills, by its name in the code's season or else its current one, ignoring the
+case of A to Z.
+
+To *raise* a skill is to give it the highest rank, up to its original one, that fits once its prerequisites,
+and theirs, are lifted just as far as needed. It fits if the build obeys the current tree and costs no more
+than the original did. Nothing is ever lowered. Starting from an empty build, the program raises:
+1. each named skill, in the order given. One that's gone from the tree, or gets no rank, can't be kept.
+2. each original skill whose prerequisites are met by its turn, in the current tree's order.
+3. every original skill, in that order again.
+
+"Changes" then counts each skill only up to its original rank, and names a rival wherever it is in the tree.
+If a lost skill lacks a prerequisite, and more points could win a rank back, its entry says how many.
+
+## Limits
+- An extra or a missing character isn't always caught: 5HM4YR and 5HMG4YR are both valid, and so are
+  467 and 4672. The format stays, since the old module must read every code.
+- A tree with a skill that can never be taken is accepted, since we follow the game's trees as they ship.
 
 ## The old module and the seasons
 legacy/sharecodes is the old encoder and decoder, and its first comment describes the format. To make a code:
@@ -50,36 +78,47 @@ These hold for any trees, and not just the four here.
 - A valid code, decoded and encoded again, is the same text. Every build's code is accepted by the
   decoder, and gives that build, so the new code holds exactly the carried build.
 - A code with a bad check character is refused, as is a valid code with one character replaced or two
-  neighbors swapped. An extra or a missing character isn't always caught (see NOTES.md).
+  neighbors swapped. An extra or a missing character isn't always caught (see Limits).
 
-**Carrying a build over**
+**Carrying a build over, with or without options**
 - No carried skill lacks its prerequisites, is over its cap or is taken with a rival, and the build is
   within the budget.
-- A skill's refund is what it cost, less what it costs now. The points now spent and the refunds add up
-  to the original spending, and the total refund is never negative.
-- No rank is gained. A skill only loses ranks if it's gone from the tree, or if the rules and the points
-  left by the skills before it allow no more. A current build loses nothing.
+- A skill's refund is what it cost, less what it costs now, up to its original rank. The points now spent and
+  the refunds, less what's bought, add up to the original spending, and the total refund is never negative.
 - Every loss has a reason. Each cap, prerequisite or rival that stands in the way is listed, and no other
   is. The points are blamed just if no rule stops the next rank, and then those that are left can't buy it.
+
+**Without options**
+- No rank is gained. A skill only loses ranks if it's gone from the tree, or if the rules and the points
+  left by the skills before it allow no more. A later rival is never a reason. A current build loses nothing.
+
+**With `--restore` or `--keep`**
+- A rank is only gained where a surviving original skill needs it, directly or through other prerequisites.
+- With `--restore` alone, every rank that would be kept without it is kept.
+- No lost rank could still be won back from the refund, within the budget, whatever else were bought for it.
+- If there's a report, the skill that was found for each NAME has a rank. Finding it is only tested.
+- A lost skill that lacks a prerequisite is priced at the fewest points that would win a rank back, unless no
+  number of points would. No other skill is priced.
+- Each skill above its original rank counts as bought, with the right name, ranks and points, and no other does.
 
 **The report**
 - It ends with the original spending, the carried build's cost, their difference as the refund, and the
   carried build's code.
 - Its table is made from one row for each carried skill, with the right name, rank, cap and points.
 - Each of the player's skills that lost a rank, or whose points changed, has an entry, with a sentence
-  for each of its reasons.
-- These proofs stop short of the table's layout, the headings, and the words and numbers in those entries.
-  Nor do they rule out extra text before the totals.
+  for each of its reasons, and one for any price of winning it back. Each purchase has a line.
+- These proofs stop short of the table's layout, the headings, and the words and numbers in those entries
+  and lines. Nor do they rule out extra text before the totals.
 
 **The command**
 - Apart from the help, it writes nothing to standard output but a report on the code as it was typed, and
   only after the check below. Each skill's id and rank is passed to that check, and only the Python can
   answer it.
 - Every valid code gets one report and the exit code 0, unless the old module fails or gives another answer,
-  or the report can't be written. Once the command line is accepted, 0 always means a report.
+  the report can't be written, or a NAME is refused. Once the command line is accepted, 0 always means a report.
 - No index, sum or conversion in this project's Stet code can panic. That leaves out the libraries, a
-  crash of the Python, running out of memory, and four explicit `panic` calls in src/digits.stet. The other
-  proofs are about runs that don't panic.
+  crash of the Python, running out of memory, and four explicit `panic` calls in src/digits.stet and one in
+  src/tree.stet. The other proofs are about runs that don't panic.
 
 ## What's checked on every build
 Each season's file is named for its season, and no released tree is missing, or has other rules or another
@@ -93,6 +132,9 @@ write that build as the same code. Both programs read the same trees, so this ca
 - That a fingerprint changes with any rule, and that some known codes keep their meaning.
 - The report's whole text. src/player.tests reads it back, and checks every skill, number and reason, for
   random builds in every season and between random trees.
+- That a restored build is just the one that the three steps give, and when a NAME is refused. src/by_hand.tests
+  works the steps out slowly, for random builds and trees.
+- Which skill a NAME means, and which skills a purchase is said to be for.
 - That the seasons' files are read correctly.
 - The Python module itself, that both decoders refuse the same codes for the same reasons, and that the
   built program prints no report if its Python differs or is missing.
