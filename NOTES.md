@@ -1,14 +1,13 @@
 # Notes
 
 ## Open questions
-- **Does a later rival come after a lower cap?** The ticket has "later rivals listed last". Here they're the
-  last of the rivals, and the cap follows all rivals, as it does without `--restore`. No skill in the first
-  four seasons can have both reasons.
-- **Which skill does NAME mean if two of the build's have that name?** Here it's the earlier one, in the tree
-  whose names matched. No tree has such a pair yet.
+- **Is a space or a dash that's typed in place of a character a missing character, for rule 4?** Here it is,
+  since it's skipped. So 5HM-4YR, which used to be refused, is read as 5HM4YR even if 5HMG4YR was meant.
+  Nothing tells that typo from a code in two groups, which has to be read.
 
 ## Rules that must always hold
-1. My code, decoded and encoded again in its own season, is the same text.
+1. My code, decoded and encoded again in its own season, is the same text, in capitals and without any spaces
+   or dashes.
 2. No skill in my new build lacks its prerequisites, or breaks another rule of the current tree.
 3. My spent and refunded points add up to what I had spent, and the refund is never negative.
 4. A code with a bad check character is refused, so one typo never gives me another build. An extra or a
@@ -24,6 +23,9 @@
     other prerequisites.
 11. With `--restore` alone, I keep every rank that I'd have kept without it.
 12. With `--restore` or `--keep`, no lost rank could still be won back from my refund, prerequisites included.
+13. When my pasted code is accepted, I get exactly the report of that code in capitals, without its spaces and
+    dashes.
+14. Every code that was accepted before pasted codes were read gives the same report as it did then.
 
 ## Other rules
 - The current season is the one with the highest number.
@@ -35,6 +37,11 @@
 - Without `--restore` or `--keep`, a missing prerequisite is never bought, even if the refund would pay for it.
 - If the current budget is below the original spending, the excess counts as refunded, and wins nothing back.
 - The points are only given as a reason for a loss if no other rule stops the skill's next rank.
-- Codes in lower case, or with spaces or dashes, are refused.
+- A lower cap is listed after all rivals, later ones included.
+- If two of a build's skills share a name, NAME means the earlier one, in the tree whose names matched.
+- In a code, a to z count as their capitals, and spaces and plain dashes are skipped. Any other character that
+  isn't a code's is refused, as are tabs and everything beyond ASCII. What's left is judged as any code is.
+- The old module is asked about the code in capitals, without its spaces and dashes, and a message that it
+  disagrees shows the code that way.
 - The old module is asked about the given code before any NAME is looked up, so exit code 3 can come before
   2 or 5.
