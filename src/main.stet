@@ -11,6 +11,7 @@ import ./codes { NotABuild, code_of }
 import ./cross_check { Disagreement, confirm }
 import ./digits { Misspelling }
 import ./migration { Migration, Plan }
+import ./pasted { tidy }
 import ./report { report }
 import ./restore { CannotKeep }
 import ./seasons { Seasons, released }
@@ -81,7 +82,7 @@ fn run(seasons: Seasons, code: Str, plan: Plan) {
 }
 
 table describe_misspelling(misspelling: Misspelling) -> Str {
-  :bad_character => "a code has only the digits 2 to 9, and capital letters other than I, L and O"
+  :bad_character => "a code has only the digits 2 to 9, and letters other than I, L and O"
   :too_short     => "a code has at least two characters"
   :bad_check     => "the check character doesn't match, so look for a typo"
   :leading_zero  => "no code starts with 2"
@@ -117,10 +118,10 @@ fn refuse_name(problem: CannotKeep) -> u8 {
 }
 
 fn main() -> u8 {
-  // The code is always run, once and just as it was typed, and exits with 0 just if that succeeds.
+  // The code is always run, once and in its tidy form, and exits with 0 just if that succeeds.
   claim before run(seasons, code, plan) {
     seasons == released and any cli.read<Options>(_, _, _, _, _) returned options {
-      code == options.code and plan == options.plan()
+      code == tidy(options.code) and plan == options.plan()
     }
   }
 
@@ -130,7 +131,7 @@ fn main() -> u8 {
   claim if run returned _ { result == 0 }
 
   options = cli.read<Options>("sharecode") catch e { return cli.report(e) }
-  run(released, options.code, options.plan()) catch e {
+  run(released, tidy(options.code), options.plan()) catch e {
     return match e {
       Misspelling(misspelling) => complain(1, describe_misspelling(misspelling))
       NotABuild(problem) => complain(1, describe_number(problem))

@@ -68,10 +68,13 @@ test "a current code comes back as it was" (seed: u64) {
 test "a bad code is refused, with the reason" {
   (code, message) = each(
     ("5HM4YS", "the check character doesn't match, so look for a typo"),
-    ("5hm4yr", "a code has only the digits 2 to 9, and capital letters other than I, L and O"),
-    ("5HM4YR ", "a code has only the digits 2 to 9, and capital letters other than I, L and O"),
+    ("5hm-4yx", "the check character doesn't match, so look for a typo"),
+    ("5hm_4yr", "a code has only the digits 2 to 9, and letters other than I, L and O"),
     ("", "a code has at least two characters"),
+    (" - ", "a code has at least two characters"),
+    ("6 - ", "a code has at least two characters"),
     ("267S", "no code starts with 2"),
+    (" 2-67s", "no code starts with 2"),
     ("3222222222222222222222222222222N", "the code has more choices than season 1's tree offers"),
   )
 
@@ -372,4 +375,136 @@ test "nothing is printed if the old module disagrees about a restored build's co
   OldModule.encode.answer_next("3N")
   OldModule.encode.answer_next("67H")
   expect run_on("3N", ["--restore"]) == 3 and Stdout.out.is_empty()
+}
+
+// What the program prints for a code that it accepts.
+fn report_for(code: Str, options: [Text] = []) -> Text {
+  Stdout.out.clear()
+  expect run_on(code, options) == 0 and Log.lines.is_empty()
+  Stdout.out.utf8_lossy()
+}
+
+// The tests above and the next one have these codes' whole reports.
+test "a pasted code gets the report of the plain one" {
+  expect report_for(each("5hm4yr", "5HM4YR ", "5hm-4yr", "-5hm4yr-")) == report_for("5HM4YR")
+  expect report_for("dbvy-vpc9-y6q9-me") == report_for("DBVYVPC9Y6Q9ME")
+  expect report_for("66CMC-MDW44", ["--restore"]) == report_for("66CMCMDW44", ["--restore"])
+  expect report_for(" 9vks - Dnk ", ["--keep", "tracking"])
+    == report_for("9VKSDNK", ["--keep", "Tracking"])
+}
+
+test "a large code is read from its groups, and the old module is asked about both plain codes" {
+  run(copy released[..4], tidy("dbvy-vpc9-y6q9-me"), :carry)
+  expect Stdout.out == """
+    From season 1, First Light
+    Into season 4, The Long Night
+
+    Surviving skills:
+      Vigor        rank 3 of 5  3 points
+      Focus        rank 3 of 5  3 points
+      Agility      rank 2 of 5  2 points
+      Luck         rank 2 of 3  2 points
+      Foraging     rank 1 of 5  1 point
+      Herbalism    rank 2 of 5  2 points
+      Swordplay    rank 3 of 5  3 points
+      Cleave       rank 2 of 3  2 points
+      Shield Wall  rank 1 of 3  1 point
+      Kindle       rank 3 of 5  3 points
+      Fireball     rank 1 of 5  3 points
+      Frostbite    rank 2 of 5  2 points
+      Flame Blade  rank 1 of 3  2 points
+      Archery      rank 3 of 5  3 points
+      Volley       rank 1 of 3  1 point
+      Tracking     rank 3 of 5  3 points
+      Snare        rank 1 of 3  1 point
+      Poison Tips  rank 1 of 3  1 point
+      Lockpicking  rank 3 of 5  3 points
+      Haggling     rank 2 of 3  2 points
+
+    Changes:
+      Parry: lost at rank 2, 2 points back
+        It's no longer in the tree.
+      Riposte: lost at rank 1, 2 points back
+        It needs Swordplay at rank 4, and this build has rank 3.
+      Spark: still rank 3
+        It's now called Kindle.
+      Fireball: still rank 1, for 1 point more
+        A rank now costs 3 points instead of 2.
+      Ice Armor: lost at rank 1, 1 point back
+        It can no longer be taken with Fireball.
+      Blink: lost at rank 1, 2 points back
+        It needs Agility at rank 3, and this build has rank 2.
+      Volley: still rank 1, 1 point back
+        A rank now costs 1 point instead of 2.
+      Wolf Companion: lost at rank 1, 2 points back
+        It needs Beast Lore at rank 1, which this build lacks.
+
+    Originally spent: 52 points
+    Now spent: 43 points
+    Refunded: 9 points
+
+    New code: QYB3GA3MHKMBC
+
+    """
+  expect OldModule.decode.calls.map(call => call.args.code) == ["DBVYVPC9Y6Q9ME", "QYB3GA3MHKMBC"]
+}
+
+test "any code gets the same report however it's pasted" (seed: u64) {
+  var rng = random.new(seed)
+  code = codes.encode(random_build(released[rng.below(released.size)], edit rng))
+  gaps = ["", "", "", " ", "-", " - ", "--", "  "]
+  var pasted = ""
+  for character in code.chars {
+    pasted.add(gaps[rng.below(gaps.size)])
+    pasted.push_char(if rng.below(2) == 0 { character.lower_ascii() } else { character })
+  }
+
+  pasted.add(gaps[rng.below(gaps.size)])
+
+  // After `--`, a code that starts with a dash isn't taken for an option.
+  expect report_for("--", [pasted]) == report_for(code)
+  expect report_for("--restore", ["--", pasted]) == report_for(code, ["--restore"])
+}
+
+test "no other character is skipped, or read as a code's" {
+  // Beyond ASCII, these look like spaces and dashes, or are S and K in another case.
+  stray = each(
+    "0",
+    "1",
+    "i",
+    "I",
+    "l",
+    "L",
+    "o",
+    "O",
+    "\t",
+    "\n",
+    "\r",
+    "_",
+    ".",
+    "é",
+    "\u{a0}",
+    "\u{200b}",
+    "\u{2010}",
+    "\u{2013}",
+    "\u{2212}",
+    "ß",
+    "ſ",
+    "\u{212a}",
+  )
+
+  expect run_on(each("{stray}9vksdnk", "9vk{stray}dnk", "9vksdnk{stray}", " {stray}")) == 1
+  expect Stdout.out.is_empty()
+  expect Log.lines
+    == ["sharecode: a code has only the digits 2 to 9, and letters other than I, L and O"]
+}
+
+test "an argument that looks like an option isn't read as a code" {
+  expect run_on(each("--5hm4yr", "-dbvy-vpc9-y6q9-me", "---")) == 2 and Stdout.out.is_empty()
+}
+
+test "a name keeps its spaces and dashes" {
+  name = each("Ice-Armor", "IceArmor", " Ice Armor")
+  expect run_on("372k-6wf9", ["--keep", name]) == 2 and Stdout.out.is_empty()
+  expect Log.lines == ["sharecode: this build has no skill called \"{name}\""]
 }

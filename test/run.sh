@@ -29,6 +29,10 @@ expect_exit 0 "$new_code" --restore
 grep -qx 'Bought: none' out
 grep -qx "New code: $new_code" out
 
+# A pasted code gets the same report, even with as many spaces and dashes as an argument can hold.
+expect_exit 0 "dbvy$(yes ' -' | head -n 65500 | tr -d '\n')vpc9-y6q9-me " --keep focus
+cmp out once
+
 expect_exit 5 5HM4YR --keep parry
 grep -q '"parry"' err
 test ! -s out
