@@ -11,7 +11,7 @@ import ./codes { NotABuild, code_of }
 import ./cross_check { Disagreement, confirm }
 import ./digits { Misspelling }
 import ./migration { Migration, Plan }
-import ./pasted { tidy }
+import ./pasted { plain, tidy }
 import ./report { report }
 import ./restore { CannotKeep }
 import ./seasons { Seasons, released }
@@ -118,10 +118,11 @@ fn refuse_name(problem: CannotKeep) -> u8 {
 }
 
 fn main() -> u8 {
-  // The code is always run, once and in its tidy form, and exits with 0 just if that succeeds.
+  // The code is always run, once, in capitals and without its spaces and dashes, and exits with 0
+  // just if that succeeds. So the report can't depend on how the code was pasted.
   claim before run(seasons, code, plan) {
     seasons == released and any cli.read<Options>(_, _, _, _, _) returned options {
-      code == tidy(options.code) and plan == options.plan()
+      code == plain(options.code) and plan == options.plan()
     }
   }
 

@@ -1,3 +1,5 @@
+import ./seasons { released }
+
 test tidy {
   "dbvy-vpc9-y6q9-me" => "DBVYVPC9Y6Q9ME"
   " 9vks - Dnk "      => "9VKSDNK"
@@ -9,5 +11,20 @@ test tidy {
 }
 
 test "any text is tidied as the ticket says" (text: Text) {
-  expect tidy(text) == text.replace(" ", "").replace("-", "").upper_ascii()
+  var expected = ""
+  for character in text.chars {
+    match character {
+      ' ' | '-' => {}
+      'a'..='z' => expected.push_char(Char(u8(Int(character) - 32)))
+      else => expected.push_char(character)
+    }
+  }
+
+  expect tidy(text) == expected
+}
+
+// It's a missing character, which the format can't always catch, as NOTES.md says.
+test "a space or a dash in a character's place can give another build" {
+  expect decode(released, tidy("5HMG4YR")).tree.season == 3
+  expect decode(released, tidy(each("5HM-4YR", "5HM 4YR"))).tree.season == 1
 }
