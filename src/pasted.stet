@@ -51,8 +51,6 @@ proof fn replacing_skips(text: [u8], skipped: u8) {
     return
   }
 
-  prove every i in 0..at { text[i..i + 1] != [skipped] }
-  prove text == text[..at] + [skipped] + text[at + 1..]
   filter_all(text[..at], character => character != skipped)
   replacing_skips(text[at + 1..], skipped)
 }
@@ -74,6 +72,7 @@ pub proof fn a_typo_never_gives_another_code(
     if decode(seasons, tidy(mistyped)) returns _ { plain(mistyped) == plain(good) }
   }
 
+  // The typo either leaves the plain code alone, or is the same kind of typo there.
   if not is_in_alphabet(plain(good)) or not is_in_alphabet(plain(mistyped)) { return }
   after = good.bytes[at + 1..]
   if mistyped == good.bytes.with_item_at(at, typo) and is_skipped(typo) == is_skipped(good[at]) {
