@@ -31,6 +31,16 @@ wrong command line, a NAME that isn't in the build or an old module that can't s
 disagrees, 4 if the report couldn't be written, 5 if a named skill can't be kept, and 101 if the old module
 crashed or the help couldn't be written.
 
+## Pasting a code
+A code can be in any case, and spaces and plain dashes in it are skipped. So these get the same report as
+`DBVYVPC9Y6Q9ME` and `5HM4YR`:
+
+    $ tmp/main dbvy-vpc9-y6q9-me
+    $ tmp/main " 5hm 4yr"
+
+The code is one argument, so one with spaces needs quotes. One that starts with a dash can be taken for an
+option, unless `--` comes before it. The new code is always in capitals, with nothing between them.
+
 ## Winning skills back
 `--restore` spends the refund on the prerequisites that lost skills now need. `tmp/main 5HM4YR --restore`
 keeps Riposte, and says what that took:
@@ -55,7 +65,8 @@ If a lost skill lacks a prerequisite, and more points could win a rank back, its
 
 ## Limits
 - An extra or a missing character isn't always caught: 5HM4YR and 5HMG4YR are both valid, and so are
-  467 and 4672. The format stays, since the old module must read every code.
+  467 and 4672. The format stays, since the old module must read every code. A space or a dash that's typed
+  in a character's place leaves that character missing, so 5HM-4YR is read as 5HM4YR.
 - A tree with a skill that can never be taken is accepted, since we follow the game's trees as they ship.
 
 ## The old module and the seasons
@@ -75,10 +86,15 @@ slow/seasons.sh tries all this on a copy of the project. The gate doesn't run it
 These hold for any trees, and not just the four here.
 
 **Codes**
-- A valid code, decoded and encoded again, is the same text. Every build's code is accepted by the
+- A pasted code is read as its *plain* code: the same text with a to z as capitals, and without its spaces and
+  dashes. A code that's already plain is left as it is. Apart from spaces and dashes, any character but the
+  digits 2 to 9 and the ASCII letters other than I, L and O gets a code refused.
+- A valid plain code, decoded and encoded again, is the same text. Every build's code is accepted by the
   decoder, and gives that build, so the new code holds exactly the carried build.
-- A code with a bad check character is refused, as is a valid code with one character replaced or two
-  neighbors swapped. An extra or a missing character isn't always caught (see Limits).
+- A code with a bad check character is refused. Replacing one character of a valid code, or swapping two
+  neighbors, never gives another valid code, however it's pasted. That leaves out a space or a dash that
+  replaces a code's character, or the reverse, since an extra or a missing character isn't always caught
+  (see Limits).
 
 **Carrying a build over, with or without options**
 - No carried skill lacks its prerequisites, is over its cap or is taken with a rival, and the build is
@@ -111,7 +127,9 @@ These hold for any trees, and not just the four here.
   and lines. Nor do they rule out extra text before the totals.
 
 **The command**
-- Apart from the help, it writes nothing to standard output but a report on the code as it was typed, and
+- Decoding, the old module and the report are only given the plain code, so how it was pasted can't change
+  the report.
+- Apart from the help, it writes nothing to standard output but a report on that plain code, and
   only after the check below. Each skill's id and rank is passed to that check, and only the Python can
   answer it.
 - Every valid code gets one report and the exit code 0, unless the old module fails or gives another answer,
@@ -126,7 +144,8 @@ order than its fingerprint says.
 
 ## What's checked on every run
 Before a report is printed, the old module has to read each of the two codes as the same build, and
-write that build as the same code. Both programs read the same trees, so this can't notice an edit to one.
+write that build as the same code. It's given the plain code, since it can't read a pasted one. Both programs
+read the same trees, so this can't notice an edit to one.
 
 ## What's only tested
 - That a fingerprint changes with any rule, and that some known codes keep their meaning.
@@ -138,4 +157,5 @@ write that build as the same code. Both programs read the same trees, so this ca
 - That the seasons' files are read correctly.
 - The Python module itself, that both decoders refuse the same codes for the same reasons, and that the
   built program prints no report if its Python differs or is missing.
+- Which arguments are taken for options.
 - The error messages, and which of the other exit codes each has.
