@@ -62,6 +62,7 @@ than the original did. Nothing is ever lowered. Starting from an empty build, th
 
 "Changes" then counts each skill only up to its original rank, and names a rival wherever it is in the tree.
 If a lost skill lacks a prerequisite, and more points could win a rank back, its entry says how many.
+That price ignores the season's budget, so it can be more than the build has room for.
 
 ## Limits
 - An extra or a missing character isn't always caught: 5HM4YR and 5HMG4YR are both valid, and so are
@@ -83,38 +84,42 @@ built, but fails the tests until you add its fingerprint, which the failure show
 slow/seasons.sh tries all this on a copy of the project. The gate doesn't run it.
 
 ## What's proved
-These hold for any trees, and not just the four here.
+These hold for any trees, and not just the four here. Two gaps apply throughout:
+- The proofs are about runs that finish without a panic. That the program finishes is only tested.
+- Refunds, reasons, prices and purchases are proved to be worked out correctly. That they're printed correctly
+  is only tested, apart from what's under "The report".
 
 **Codes**
 - A pasted code is read as its *plain* code: the same text with a to z as capitals, and without its spaces and
   dashes. A code that's already plain is left as it is. Apart from spaces and dashes, any character but the
   digits 2 to 9 and the ASCII letters other than I, L and O gets a code refused.
-- A valid plain code, decoded and encoded again, is the same text. Every build's code is accepted by the
-  decoder, and gives that build, so the new code holds exactly the carried build.
-- A code with a bad check character is refused. Replacing one character of a valid code, or swapping two
-  neighbors, never gives another valid code, however it's pasted. That leaves out a space or a dash that
-  replaces a code's character, or the reverse, since an extra or a missing character isn't always caught
-  (see Limits).
+- A valid plain code, decoded and encoded again, is the same text.
+- Every build's code decodes to that build, so the new code holds exactly the carried build.
+- A code with a bad check character is refused.
+- One wrong character, or two neighbors swapped, never gives another valid code. A typo that makes the plain
+  code longer or shorter can, such as a dash in a letter's place (see Limits).
 
 **Carrying a build over, with or without options**
 - No carried skill lacks its prerequisites, is over its cap or is taken with a rival, and the build is
   within the budget.
-- A skill's refund is what it cost, less what it costs now, up to its original rank. The points now spent and
-  the refunds, less what's bought, add up to the original spending, and the total refund is never negative.
-- Every loss has a reason. Each cap, prerequisite or rival that stands in the way is listed, and no other
-  is. The points are blamed just if no rule stops the next rank, and then those that are left can't buy it.
+- Spent plus refunded points equal the original spending, and the total refund is never negative.
+- A skill's refund is what it cost, less what its kept ranks cost now. The total refund is the sum of these,
+  less what's bought.
+- Every loss has a reason. Each cap, prerequisite or rival that's in the way is a reason, and no other is.
+- Running out of points is a reason only when no rule stops the next rank, and the points left can't buy it.
 
 **Without options**
-- No rank is gained. A skill only loses ranks if it's gone from the tree, or if the rules and the points
-  left by the skills before it allow no more. A later rival is never a reason. A current build loses nothing.
+- No rank is gained, and a build from the current season loses nothing.
+- A skill only loses ranks if it's gone from the tree, or if the rules and the points left by the skills
+  before it allow no more. So a rival that's later in the tree is never a reason.
 
 **With `--restore` or `--keep`**
 - A rank is only gained where a surviving original skill needs it, directly or through other prerequisites.
 - With `--restore` alone, every rank that would be kept without it is kept.
-- No lost rank could still be won back from the refund, within the budget, whatever else were bought for it.
+- No lost rank could still be won back from the refund and within the budget, prerequisites included.
 - If there's a report, the skill that was found for each NAME has a rank. Finding it is only tested.
-- A lost skill that lacks a prerequisite is priced at the fewest points that would win a rank back, unless no
-  number of points would. No other skill is priced.
+- A lost skill that lacks a prerequisite is priced at the fewest points that would win a rank back, ignoring
+  the budget. It has no price if a cap or a rival rules that out, and no other skill has one.
 - Each skill above its original rank counts as bought, with the right name, ranks and points, and no other does.
 
 **The report**
@@ -122,21 +127,20 @@ These hold for any trees, and not just the four here.
   carried build's code.
 - Its table is made from one row for each carried skill, with the right name, rank, cap and points.
 - Each of the player's skills that lost a rank, or whose points changed, has an entry, with a sentence
-  for each of its reasons, and one for any price of winning it back. Each purchase has a line.
-- These proofs stop short of the table's layout, the headings, and the words and numbers in those entries
-  and lines. Nor do they rule out extra text before the totals.
+  for each of its reasons. Each purchase has a line.
+- The rest is only tested: what those entries and lines say, that a price is shown, which seasons are named,
+  the headings and layout, and that nothing else comes before the totals.
 
-**The command**
+**The command, apart from `--help` and a wrong command line**
 - Decoding, the old module and the report are only given the plain code, so how it was pasted can't change
   the report.
-- Apart from the help, it writes nothing to standard output but a report on that plain code, and
-  only after the check below. Each skill's id and rank is passed to that check, and only the Python can
-  answer it.
+- It writes nothing to standard output but a report on that plain code, and only after the old Python module
+  has agreed on every skill and rank of both codes.
 - Every valid code gets one report and the exit code 0, unless the old module fails or gives another answer,
-  the report can't be written, or a NAME is refused. Once the command line is accepted, 0 always means a report.
+  the report can't be written, or a NAME is refused. The exit code 0 always means a report.
 - No index, sum or conversion in this project's Stet code can panic. That leaves out the libraries, a
   crash of the Python, running out of memory, and four explicit `panic` calls in src/digits.stet and one in
-  src/tree.stet. The other proofs are about runs that don't panic.
+  src/tree.stet.
 
 ## What's checked on every build
 Each season's file is named for its season, and no released tree is missing, or has other rules or another
