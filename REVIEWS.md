@@ -27,3 +27,32 @@ These are known gaps, and follow the tickets, but each could mislead a player.
 3. **The price of winning a rank back can be over the season's budget, and the report doesn't say so.**
    `4K66T6NXQC9YMY --restore` spends 68 points, and says of Wolf Companion "Winning back a rank would take
    3 points." That makes 71, and the budget is 70, so the player would have to give something else up.
+
+## 2027-01-07, second review, at 2c2f0e5
+**No bug found.** This looked where the review above didn't.
+
+### What was tried
+- 4,706 runs on chosen builds, from all four seasons: each skill at each rank with just its prerequisites, pairs
+  of skills that the changes affect, and full builds, with no option, `--restore`, and `--keep` in different
+  orders. Each new code or refusal matched a model written from the ticket, and each report's table, changes and
+  purchases added up to its totals.
+- The limits, in a copy: 63 seasons (a 64th stops the build), a tree with no skills, a chain of 1,000 skills, and
+  100 skills of 1,000 ranks. None took a second.
+- Trees with accents, Chinese, emoji, braces and quotes in their names, odd ids, and a skill that can't be taken.
+- Building again after a season's file is added, removed, or edited with its size and time unchanged. No stale
+  tree was used. A file that's cut short, doubled, linked, in a subfolder or out of sequence stops the build.
+- The shipped Python with files cut short or missing, and an old module that's noisy, slow, gives nonsense or
+  dies on the second code. Each gave the right report or none. One that hangs was still waited for after 8 s.
+- Running it during 12 rebuilds in place. 12 of 96 runs stopped with an error, and printed no report.
+- Other spellings of the options, codes that start with `-h` or a negative number, a shell loop that reads
+  standard input, a deleted working folder, and few file descriptors. slow/seasons.sh passes.
+
+### For the owner to decide
+Both are deliberate, and neither affects the four trees as they are.
+1. **A new season's codes can change their meaning until its fingerprint is added.** With a copy of season 4 as
+   05.json, 5HM4YR gets the new code 34ERJ3, which is Swordplay at rank 3. Lower Vigor's cap to 4 in that file
+   and build again, and 34ERJ3 is another build, with Vigor, Focus and Agility, "Changes: none" and exit code 0.
+   Neither build warns of it. Only the tests do, so a program that's handed out untested could issue such codes.
+2. **A released tree's names can be edited, even so as to mislead.** The fingerprint has only the rules and the
+   order. With the names Vigor and Focus swapped in 04.json, the build passes, and 6A8 is shown as Focus at
+   rank 2, though it was Vigor.
