@@ -466,6 +466,45 @@ test "any code gets the same report however it's pasted" (seed: u64) {
   expect report_for("--restore", ["--", pasted]) == report_for(code, ["--restore"])
 }
 
+const doubtful_gap =
+  "sharecode: a space or a dash may be a typo, so check for a missing character, "
+    + "and give the code without spaces or dashes"
+
+// These could be 5HMG4YR and 4672 as well as 5HM4YR and 467.
+test "a space or a dash that could stand for a character is refused, before any name is looked up" {
+  code = each("5HM-4YR", "5HM 4YR", " 5hm 4yr", "5hm - 4yr", "467 ", " 5h-m4yr")
+  expect run_on(code, each([], ["--keep", "Nothing"])) == 1
+  expect Stdout.out.is_empty() and Log.lines == [doubtful_gap]
+  expect OldModule.decode never called
+}
+
+test "spaces and dashes that can't stand for a character are skipped" {
+  run(copy released[..4], tidy("5h-mg4 yr"), :carry)
+  expect Stdout.out == """
+    From season 3, Age of Embers
+    Into season 4, The Long Night
+
+    Surviving skills:
+      Focus      rank 4 of 5  4 points
+      Agility    rank 4 of 5  4 points
+      Swordplay  rank 3 of 5  3 points
+      Cleave     rank 1 of 3  1 point
+      Kindle     rank 2 of 5  2 points
+      Fireball   rank 2 of 5  6 points
+      Frostbite  rank 1 of 5  1 point
+
+    Changes: none
+
+    Originally spent: 21 points
+    Now spent: 21 points
+    Refunded: 0 points
+
+    New code: G2CRTZ4
+
+    """
+  expect report_for("5h-mg4 yr") == report_for("5HMG4YR")
+}
+
 test "no other character is skipped, or read as a code's" {
   // Beyond ASCII, these look like spaces and dashes, or are S and K in another case.
   stray = each(
