@@ -38,6 +38,18 @@ pub fn random_build(tree: Tree, edit rng: random.Rng) -> Build {
   Build(tree, ranks)
 }
 
+// A code in mixed case, with spaces and dashes anywhere.
+pub fn random_paste(code: Str, edit rng: random.Rng) -> Text {
+  gaps = ["", "", "", " ", "-", " - ", "--", "  "]
+  var pasted = ""
+  for character in code.chars {
+    pasted.add(gaps[rng.below(gaps.size)])
+    pasted.push_char(if rng.below(2) == 0 { character.lower_ascii() } else { character })
+  }
+
+  pasted + gaps[rng.below(gaps.size)]
+}
+
 // Up to three of a build's skills, in any order, and perhaps with repeats.
 pub fn random_favorites(build: Build, edit rng: random.Rng) -> List<Skill> {
   taken = build.tree.skills.filter(skill => build.rank_of(skill.id) > 0)

@@ -11,7 +11,7 @@ import ./codes { NotABuild, code_of }
 import ./cross_check { Disagreement, confirm }
 import ./digits { Misspelling }
 import ./migration { Migration, Plan }
-import ./pasted { plain, tidy }
+import ./pasted { accept, plain }
 import ./report { report }
 import ./restore { CannotKeep }
 import ./seasons { Seasons, released }
@@ -118,21 +118,27 @@ fn refuse_name(problem: CannotKeep) -> u8 {
 }
 
 fn main() -> u8 {
-  // The code is always run, once, in capitals and without its spaces and dashes, and exits with 0
-  // just if that succeeds. So the report can't depend on how the code was pasted.
+  // A code is run just if it's accepted, once, in capitals and without its spaces and dashes, and
+  // exits with 0 just if that succeeds. So the report can't depend on how the code was pasted.
   claim before run(seasons, code, plan) {
     seasons == released and any cli.read<Options>(_, _, _, _, _) returned options {
-      code == plain(options.code) and plan == options.plan()
+      accept(released, options.code) returned _
+        and code == plain(options.code)
+        and plan == options.plan()
     }
   }
 
   claim cli.read called and run.calls.size <= 1
-  claim after cli.read(_, _, _, _, _) returned _ { run called }
-  claim if run failed _ { result != 0 }
+  claim after cli.read<Options>(_, _, _, _, _) returned options {
+    accept(released, options.code) called
+  }
+
+  claim after accept(_, _) returned _ { run called }
+  claim if accept failed _ or run failed _ { result != 0 }
   claim if run returned _ { result == 0 }
 
   options = cli.read<Options>("sharecode") catch e { return cli.report(e) }
-  run(released, tidy(options.code), options.plan()) catch e {
+  run(released, accept(released, options.code), options.plan()) catch e {
     return match e {
       Misspelling(misspelling) => complain(1, describe_misspelling(misspelling))
       NotABuild(problem) => complain(1, describe_number(problem))

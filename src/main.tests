@@ -4,8 +4,9 @@ import random
 import system { FakeEnv, FakeLog, FakeStdout }
 import ./by_hand
 import ./carry { carry }
-import ./helpers { empty_code, random_build, random_favorites }
+import ./helpers { empty_code, random_build, random_favorites, random_paste }
 import ./old_module { OldBuild, OldModule }
+import ./pasted { tidy }
 import ./player { expect_true_report }
 
 with Env = FakeEnv.new(), Log = FakeLog.new(), Stdout, Console = FakeStdout.new()
@@ -452,14 +453,7 @@ test "a large code is read from its groups, and the old module is asked about bo
 test "any code gets the same report however it's pasted" (seed: u64) {
   var rng = random.new(seed)
   code = codes.encode(random_build(released[rng.below(released.size)], edit rng))
-  gaps = ["", "", "", " ", "-", " - ", "--", "  "]
-  var pasted = ""
-  for character in code.chars {
-    pasted.add(gaps[rng.below(gaps.size)])
-    pasted.push_char(if rng.below(2) == 0 { character.lower_ascii() } else { character })
-  }
-
-  pasted.add(gaps[rng.below(gaps.size)])
+  pasted = random_paste(code, edit rng)
 
   // After `--`, a code that starts with a dash isn't taken for an option.
   expect report_for("--", [pasted]) == report_for(code)

@@ -14,6 +14,15 @@ pub spec fn plain(text: [u8]) -> [u8] {
   text.filter(character => not is_skipped(character)).map(character => capital(character))
 }
 
+// Returns the plain code, or fails if the pasted one is refused.
+pub fn accept(seasons: Seasons, pasted: Str) -> Text {
+  claim if succeeds { result == plain(pasted) }
+
+  code = tidy(pasted)
+  _ = decode(seasons, code)
+  code
+}
+
 // Every character but a space or a dash stays, so the decoder can refuse what isn't a code's.
 pub fn tidy(pasted: Str) -> Text {
   claim result == plain(pasted)
@@ -55,8 +64,8 @@ proof fn replacing_skips(text: [u8], skipped: u8) {
   replacing_skips(text[at + 1..], skipped)
 }
 
-// **One character replaced, or two neighbors swapped, never turns a pasted code into another valid
-// one,** unless a space or a dash takes a character's place, or gives up its own.
+// **One character replaced, or two neighbors swapped, never turns an accepted code into another,**
+// even if either character is a space or a dash.
 pub proof fn a_typo_never_gives_another_code(
   seasons: Seasons,
   good: Str,
@@ -65,11 +74,10 @@ pub proof fn a_typo_never_gives_another_code(
   typo: u8,
 ) {
   require 0 <= at < good.size
-  require (mistyped == good.bytes.with_item_at(at, typo)
-      and is_skipped(typo) == is_skipped(good[at]))
+  require mistyped == good.bytes.with_item_at(at, typo)
     or (at > 0 and mistyped == swapped(good, at))
-  claim if decode(seasons, tidy(good)) returns _ {
-    if decode(seasons, tidy(mistyped)) returns _ { plain(mistyped) == plain(good) }
+  claim if accept(seasons, good) returns code {
+    if accept(seasons, mistyped) returns other { other == code }
   }
 
   // The typo either leaves the plain code alone, or is the same kind of typo there.

@@ -1,3 +1,5 @@
+import random
+import ./helpers { random_build, random_paste }
 import ./seasons { released }
 
 test tidy {
@@ -21,6 +23,20 @@ test "any text is tidied as the ticket says" (text: Text) {
   }
 
   expect tidy(text) == expected
+}
+
+test "no one character of an accepted code can be replaced to give another" (seed: u64) {
+  var rng = random.new(seed)
+  code = codes.encode(random_build(released[rng.below(released.size)], edit rng))
+  for good in [copy code, random_paste(code, edit rng)] {
+    _ = accept(released, good) catch _ { continue }
+    for at in 0..good.size {
+      for typo in " -23456789ABCDEFGHJKMNPQRSTUVWXYZ".chars {
+        other = accept(released, "{good[..at]}{typo}{good[at + 1..]}") catch _ { continue }
+        expect other == code
+      }
+    }
+  }
 }
 
 // It's a missing character, which the format can't always catch, as NOTES.md says.
