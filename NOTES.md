@@ -1,17 +1,16 @@
 # Notes
 
 ## Open questions
-- **Is a space or a dash that's typed in place of a character a missing character, for rule 4?** Here it is,
-  since it's skipped. So 5HM-4YR, which used to be refused, is read as 5HM4YR even if 5HMG4YR was meant.
-  Nothing tells that typo from a code in two groups, which has to be read.
+None.
 
 ## Rules that must always hold
 1. My code, decoded and encoded again in its own season, is the same text, in capitals and without any spaces
    or dashes.
 2. No skill in my new build lacks its prerequisites, or breaks another rule of the current tree.
 3. My spent and refunded points add up to what I had spent, and the refund is never negative.
-4. A code with a bad check character is refused, so one typo never gives me another build. An extra or a
-   missing character is the exception, since the format has to stay.
+4. A code with a bad check character is refused. Replacing any one character of an accepted code, as I pasted
+   it, never gets me another build, even if either character is a space or a dash. Nor does swapping two
+   neighbors. A character that's simply extra or missing can, since the format has to stay.
 5. Without `--restore` or `--keep`, I never gain a rank that I didn't have, and I only lose one that can't be
    kept beside the skills before it in the current tree.
 6. The new code holds exactly the build that I'm shown.
@@ -41,6 +40,7 @@
 - If two of a build's skills share a name, NAME means the earlier one, in the tree whose names matched.
 - In a code, a to z count as their capitals, and spaces and plain dashes are skipped. Any other character that
   isn't a code's is refused, as are tabs and everything beyond ASCII. What's left is judged as any code is.
+- A code whose space or dash could stand for a character is refused before the old module is asked about it.
 - The old module is asked about the code in capitals, without its spaces and dashes, and a message that it
   disagrees shows the code that way.
 - The old module is asked about the given code before any NAME is looked up, so exit code 3 can come before

@@ -26,7 +26,7 @@ main.foreign beside the program.
 
     New code: 34ERH6
 
-`DBVYVPC9Y6Q9ME` is a larger build to try. The exit code is 1 for a code that isn't valid, 2 for a
+`DBVYVPC9Y6Q9ME` is a larger build to try. The exit code is 1 for a code that's refused, 2 for a
 wrong command line, a NAME that isn't in the build or an old module that can't start, 3 if the old module
 disagrees, 4 if the report couldn't be written, 5 if a named skill can't be kept, and 101 if the old module
 crashed or the help couldn't be written.
@@ -36,7 +36,10 @@ A code can be in any case, and spaces and plain dashes in it are skipped. So the
 `DBVYVPC9Y6Q9ME` and `5HM4YR`:
 
     $ tmp/main dbvy-vpc9-y6q9-me
-    $ tmp/main " 5hm 4yr"
+    $ tmp/main "5hm4 yr "
+
+A space or a dash could also be a typo for a character. So a code is refused if a code's character in place of any
+one of them, even at either end, would give a valid code too. `5HM-4YR` is refused, since it could be `5HMG4YR`.
 
 The code is one argument, so one with spaces needs quotes. One that starts with a dash can be taken for an
 option, unless `--` comes before it. The new code is always in capitals, with nothing between them.
@@ -66,8 +69,10 @@ That price ignores the season's budget, so it can be more than the build has roo
 
 ## Limits
 - An extra or a missing character isn't always caught: 5HM4YR and 5HMG4YR are both valid, and so are
-  467 and 4672. The format stays, since the old module must read every code. A space or a dash that's typed
-  in a character's place leaves that character missing, so 5HM-4YR is read as 5HM4YR.
+  467 and 4672. The format stays, since the old module must read every code. A stray 2 at the end,
+  even after a space, is the likeliest to slip through: `"467 2"` is read as 4672.
+- A few good pasted codes are refused, such as `" 5hm 4yr"`, since a space or a dash in them could stand for a
+  character. Each new season adds a few more. They're still read without their spaces and dashes.
 - A tree with a skill that can never be taken is accepted, since we follow the game's trees as they ship.
 
 ## The old module and the seasons
@@ -96,8 +101,10 @@ These hold for any trees, and not just the four here. Two gaps apply throughout:
 - A valid plain code, decoded and encoded again, is the same text.
 - Every build's code decodes to that build, so the new code holds exactly the carried build.
 - A code with a bad check character is refused.
-- One wrong character, or two neighbors swapped, never gives another valid code. A typo that makes the plain
-  code longer or shorter can, such as a dash in a letter's place (see Limits).
+- Pasted text is accepted just if its plain code is valid, and no code's character in place of one of its spaces
+  or dashes would give a valid code too.
+- One wrong character, or two neighbors swapped, never turns an accepted code into another, even if either
+  character is a space or a dash. One that's simply extra or missing can (see Limits).
 
 **Carrying a build over, with or without options**
 - No carried skill lacks its prerequisites, is over its cap or is taken with a rival, and the build is
@@ -132,11 +139,11 @@ These hold for any trees, and not just the four here. Two gaps apply throughout:
   the headings and layout, and that nothing else comes before the totals.
 
 **The command, apart from `--help` and a wrong command line**
-- Decoding, the old module and the report are only given the plain code, so how it was pasted can't change
-  the report.
+- Nothing is looked up or reported unless the pasted text is accepted. The old module and the report are then
+  only given the plain code, so how it was pasted can't change the report.
 - It writes nothing to standard output but a report on that plain code, and only after the old Python module
   has agreed on every skill and rank of both codes.
-- Every valid code gets one report and the exit code 0, unless the old module fails or gives another answer,
+- Every accepted code gets one report and the exit code 0, unless the old module fails or gives another answer,
   the report can't be written, or a NAME is refused. The exit code 0 always means a report.
 - No index, sum or conversion in this project's Stet code can panic. That leaves out the libraries, a
   crash of the Python, running out of memory, and four explicit `panic` calls in src/digits.stet and one in

@@ -12,6 +12,10 @@ pub type NotABuild = unknown_season(Int) | too_many_choices(season: Int)
 
 pub spec fn code_of(build: Build) -> [u8] { spelled(packed(build.tree, build.ranks, 0)) }
 
+pub spec fn is_code(seasons: Seasons, text: [u8]) -> Bool {
+  any build: Build { seasons.has(build.tree) and text == code_of(build) }
+}
+
 // The number that begins with these choices, where `rest` holds the later ones.
 spec fn packed(tree: Tree, ranks: [Rank], rest: Int) -> Int {
   claim if rest >= 0 { result > 0 and result % season_slots == tree.season }
@@ -69,6 +73,13 @@ pub fn decode(seasons: Seasons, code: Str) -> Build {
 
   if not number.is_zero() { fail NotABuild.too_many_choices(season) }
   Build(tree, ranks)
+}
+
+pub fn is_valid(seasons: Seasons, code: Str) -> Bool {
+  claim result == is_code(seasons, code)
+
+  _ = decode(seasons, code) catch _ { return false }
+  true
 }
 
 // **A valid code, decoded and encoded again, is the same text.**

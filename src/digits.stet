@@ -3,7 +3,7 @@
 import big { Nat }
 
 // This leaves out 0, 1, I, L and O, which are easily confused.
-const alphabet = "23456789ABCDEFGHJKMNPQRSTUVWXYZ"
+pub const alphabet = "23456789ABCDEFGHJKMNPQRSTUVWXYZ"
 const base = 31
 
 type Digit = Int where 0 <= it < base

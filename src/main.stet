@@ -11,7 +11,7 @@ import ./codes { NotABuild, code_of }
 import ./cross_check { Disagreement, confirm }
 import ./digits { Misspelling }
 import ./migration { Migration, Plan }
-import ./pasted { accept, plain }
+import ./pasted { DoubtfulGap, accept, plain }
 import ./report { report }
 import ./restore { CannotKeep }
 import ./seasons { Seasons, released }
@@ -96,6 +96,9 @@ fn describe_number(problem: NotABuild) -> Text {
   }
 }
 
+const doubtful_gap_advice = "a space or a dash may be a typo, so check for a missing character, "
+  + "and give the code without spaces or dashes"
+
 fn describe_disagreement(disagreement: Disagreement) -> Text {
   match disagreement {
     :refused(code, message) => "the old module refuses {code}: {message}"
@@ -142,6 +145,7 @@ fn main() -> u8 {
     return match e {
       Misspelling(misspelling) => complain(1, describe_misspelling(misspelling))
       NotABuild(problem) => complain(1, describe_number(problem))
+      DoubtfulGap(_) => complain(1, doubtful_gap_advice)
       CannotKeep(problem) => refuse_name(problem)
       Disagreement(disagreement) => complain(3, describe_disagreement(disagreement))
       io.Error(error) => complain(4, "the output is incomplete: {error}")

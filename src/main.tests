@@ -74,6 +74,7 @@ test "a bad code is refused, with the reason" {
     ("", "a code has at least two characters"),
     (" - ", "a code has at least two characters"),
     ("6 - ", "a code has at least two characters"),
+    ("5HM-YR", "the check character doesn't match, so look for a typo"),  // 5HM4YR fills its gap.
     ("267S", "no code starts with 2"),
     (" 2-67s", "no code starts with 2"),
     ("3222222222222222222222222222222N", "the code has more choices than season 1's tree offers"),
@@ -387,7 +388,8 @@ fn report_for(code: Str, options: [Text] = []) -> Text {
 
 // The tests above and the next one have these codes' whole reports.
 test "a pasted code gets the report of the plain one" {
-  expect report_for(each("5hm4yr", "5HM4YR ", "5hm-4yr", "-5hm4yr-")) == report_for("5HM4YR")
+  expect report_for(each("5hm4yr", "5HM4YR ", "5h-m4yr")) == report_for("5HM4YR")
+  expect report_for("-5hmg4yr-") == report_for("5HMG4YR")
   expect report_for("dbvy-vpc9-y6q9-me") == report_for("DBVYVPC9Y6Q9ME")
   expect report_for("66CMC-MDW44", ["--restore"]) == report_for("66CMCMDW44", ["--restore"])
   expect report_for(" 9vks - Dnk ", ["--keep", "tracking"])
@@ -450,14 +452,34 @@ test "a large code is read from its groups, and the old module is asked about bo
   expect OldModule.decode.calls.map(call => call.args.code) == ["DBVYVPC9Y6Q9ME", "QYB3GA3MHKMBC"]
 }
 
-test "any code gets the same report however it's pasted" (seed: u64) {
+test "any code gets the same report however it's pasted, unless a gap could be a character" (
+  seed: u64,
+) {
   var rng = random.new(seed)
   code = codes.encode(random_build(released[rng.below(released.size)], edit rng))
   pasted = random_paste(code, edit rng)
 
   // After `--`, a code that starts with a dash isn't taken for an option.
-  expect report_for("--", [pasted]) == report_for(code)
-  expect report_for("--restore", ["--", pasted]) == report_for(code, ["--restore"])
+  if could_be_a_longer_code(pasted) {
+    expect run_on("--", [pasted]) == 1 and Stdout.out.is_empty() and Log.lines == [doubtful_gap]
+  } else {
+    expect report_for("--", [pasted]) == report_for(code)
+    expect report_for("--restore", ["--", pasted]) == report_for(code, ["--restore"])
+  }
+}
+
+// Tries each of a code's characters in place of each space and dash.
+fn could_be_a_longer_code(pasted: Str) -> Bool {
+  for at, gap in pasted.bytes {
+    if gap is not (' ' | '-') { continue }
+    for character in "23456789ABCDEFGHJKMNPQRSTUVWXYZ".chars {
+      filled = "{pasted[..at]}{character}{pasted[at + 1..]}"
+      _ = codes.decode(released, tidy(filled)) catch _ { continue }
+      return true
+    }
+  }
+
+  false
 }
 
 const doubtful_gap =
@@ -466,7 +488,8 @@ const doubtful_gap =
 
 // These could be 5HMG4YR and 4672 as well as 5HM4YR and 467.
 test "a space or a dash that could stand for a character is refused, before any name is looked up" {
-  code = each("5HM-4YR", "5HM 4YR", " 5hm 4yr", "5hm - 4yr", "467 ", " 5h-m4yr")
+  code =
+    each("5HM-4YR", "5HM 4YR", " 5hm 4yr", "5hm - 4yr", "5hm-4yr", "-5hm4yr-", "467 ", " 5h-m4yr")
   expect run_on(code, each([], ["--keep", "Nothing"])) == 1
   expect Stdout.out.is_empty() and Log.lines == [doubtful_gap]
   expect OldModule.decode never called

@@ -1,7 +1,10 @@
 // Codes as they're pasted from chat: in any case, and with spaces and dashes anywhere.
-import ./codes { decode }
-import ./digits { is_in_alphabet, swapped }
+import ./codes { decode, is_code, is_valid }
+import ./digits { alphabet, is_in_alphabet, swapped }
 import ./seasons { Seasons }
+
+// The text is a valid code, but a space or a dash in it could be a typo for a longer one.
+pub type DoubtfulGap {}
 
 spec fn is_skipped(character: u8) -> Bool { character == ' ' or character == '-' }
 
@@ -14,13 +17,79 @@ pub spec fn plain(text: [u8]) -> [u8] {
   text.filter(character => not is_skipped(character)).map(character => capital(character))
 }
 
+// Whether there's a space or a dash here, and a code's character in its place gives a valid code.
+spec fn is_doubtful_gap(seasons: Seasons, text: [u8], at: Int) -> Bool {
+  0 <= at < text.size and is_skipped(text[at]) and any character in alphabet.bytes {
+    is_code(seasons, plain(text.with_item_at(at, character)))
+  }
+}
+
 // Returns the plain code, or fails if the pasted one is refused.
 pub fn accept(seasons: Seasons, pasted: Str) -> Text {
   claim if succeeds { result == plain(pasted) }
+  claim succeeds
+    == (is_code(seasons, plain(pasted))
+      and every at in 0..pasted.size { not is_doubtful_gap(seasons, pasted, at) })
+
+  // Text that isn't a code is refused for that, whatever its gaps.
+  claim if fails DoubtfulGap(_) { is_code(seasons, plain(pasted)) }
 
   code = tidy(pasted)
   _ = decode(seasons, code)
+  for at, character in pasted.bytes {
+    invariant every done in 0..at { not is_doubtful_gap(seasons, pasted, done) }
+
+    if character is not (' ' | '-') { continue }
+
+    // A run of spaces and dashes can be very long, and trying its first covers them all.
+    if at > 0 and pasted[at - 1] is ' ' | '-' {
+      proof neighboring_gaps_are_alike(seasons, pasted, at)
+      continue
+    }
+
+    if can_fill_gap(seasons, pasted, at) { fail DoubtfulGap {} }
+  }
+
   code
+}
+
+fn can_fill_gap(seasons: Seasons, pasted: Str, at: Size) -> Bool {
+  proved require at < pasted.size and is_skipped(pasted[at])
+  claim result == is_doubtful_gap(seasons, pasted, at)
+
+  (before, after) = (tidy(pasted[..at]), tidy(pasted[at + 1..]))
+  for done, character in alphabet.bytes {
+    invariant every tried in alphabet.bytes[..done] {
+      not is_code(seasons, plain(pasted.bytes.with_item_at(at, tried)))
+    }
+
+    proof plain_with_item_at(pasted, at, character)
+    if is_valid(seasons, "{before}{Char(character)}{after}") { return true }
+  }
+
+  false
+}
+
+proof fn neighboring_gaps_are_alike(seasons: Seasons, text: [u8], at: Int) {
+  require 0 < at < text.size, is_skipped(text[at - 1]), is_skipped(text[at])
+  claim is_doubtful_gap(seasons, text, at) == is_doubtful_gap(seasons, text, at - 1)
+
+  prove every character in alphabet.bytes {
+    plain(text.with_item_at(at, character)) == plain(text.with_item_at(at - 1, character))
+  } by {
+    plain_in_parts(
+      text.with_item_at(at, character),
+      text[..at - 1],
+      [text[at - 1], character],
+      text[at + 1..],
+    )
+    plain_in_parts(
+      text.with_item_at(at - 1, character),
+      text[..at - 1],
+      [character, text[at]],
+      text[at + 1..],
+    )
+  }
 }
 
 // Every character but a space or a dash stays, so the decoder can refuse what isn't a code's.
@@ -80,10 +149,23 @@ pub proof fn a_typo_never_gives_another_code(
     if accept(seasons, mistyped) returns other { other == code }
   }
 
-  // The typo either leaves the plain code alone, or is the same kind of typo there.
   if not is_in_alphabet(plain(good)) or not is_in_alphabet(plain(mistyped)) { return }
+  if not is_code(seasons, plain(good)) or not is_code(seasons, plain(mistyped)) { return }
+
+  // If a gap and a character change places, the text that has the gap is refused.
+  if mistyped == good.bytes.with_item_at(at, typo) and is_skipped(typo) != is_skipped(good[at]) {
+    if is_skipped(typo) {
+      a_gap_for_a_character_is_doubtful(seasons, good, mistyped, at)
+    } else {
+      a_gap_for_a_character_is_doubtful(seasons, mistyped, good, at)
+    }
+
+    return
+  }
+
+  // Any other typo either leaves the plain code alone, or is the same kind of typo there.
   after = good.bytes[at + 1..]
-  if mistyped == good.bytes.with_item_at(at, typo) and is_skipped(typo) == is_skipped(good[at]) {
+  if mistyped == good.bytes.with_item_at(at, typo) {
     before = good.bytes[..at]
     plain_in_parts(good, before, [good[at]], after)
     plain_in_parts(mistyped, before, [typo], after)
@@ -103,4 +185,26 @@ pub proof fn a_typo_never_gives_another_code(
 proof fn plain_in_parts(text: [u8], before: [u8], middle: [u8], after: [u8]) {
   require text == before + middle + after
   claim plain(text) == plain(before) + plain(middle) + plain(after)
+}
+
+proof fn plain_with_item_at(text: [u8], at: Int, character: u8) {
+  require 0 <= at < text.size
+  claim plain(text.with_item_at(at, character))
+    == plain(text[..at]) + plain([character]) + plain(text[at + 1..])
+
+  plain_in_parts(text.with_item_at(at, character), text[..at], [character], text[at + 1..])
+}
+
+proof fn a_gap_for_a_character_is_doubtful(seasons: Seasons, whole: [u8], gapped: [u8], at: Int) {
+  require 0 <= at < min(whole.size, gapped.size), whole == gapped.with_item_at(at, whole[at])
+  require is_skipped(gapped[at]), not is_skipped(whole[at])
+  require is_code(seasons, plain(whole)), is_in_alphabet(plain(whole))
+  claim is_doubtful_gap(seasons, gapped, at)
+
+  character = capital(whole[at])
+  plain_with_item_at(gapped, at, whole[at])
+  plain_with_item_at(gapped, at, character)
+  prove plain(whole)[plain(gapped[..at]).size] == character
+  prove alphabet.bytes.has(character)
+  prove plain(gapped.with_item_at(at, character)) == plain(whole)
 }

@@ -39,8 +39,14 @@ test "no one character of an accepted code can be replaced to give another" (see
   }
 }
 
-// It's a missing character, which the format can't always catch, as NOTES.md says.
-test "a space or a dash in a character's place can give another build" {
-  expect decode(released, tidy("5HMG4YR")).tree.season == 3
-  expect decode(released, tidy(each("5HM-4YR", "5HM 4YR"))).tree.season == 1
+// 5HM4YR is from season 1, and 5HMG4YR from season 3.
+test "a gap is only doubted for the code of a known season" {
+  expect accept(copy released[..2], "5HM-4YR") == "5HM4YR"
+  expect accept(copy released[..3], "5HM-4YR") fails DoubtfulGap {}
+}
+
+// The format can't prevent this, as README.md says.
+test "a stray 2 at the end can give another code, even after a space" {
+  expect accept(released, "467") == "467"
+  expect accept(released, "467 2") == "4672"
 }

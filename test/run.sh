@@ -33,6 +33,11 @@ grep -qx "New code: $new_code" out
 expect_exit 0 "dbvy$(yes ' -' | head -n 65500 | tr -d '\n')vpc9-y6q9-me " --keep focus
 cmp out once
 
+# However wide a gap is, it's refused if it could stand for a character.
+expect_exit 1 "5HM$(yes ' -' | head -n 65500 | tr -d '\n')4YR"
+grep -q 'without spaces or dashes' err
+test ! -s out
+
 expect_exit 5 5HM4YR --keep parry
 grep -q '"parry"' err
 test ! -s out
