@@ -51,6 +51,15 @@ test "every season has its fingerprint, so a new one can't be released without i
   expect released.map(tree => fingerprint(tree)) == fingerprints
 }
 
+test "a new season is refused until it has a fingerprint" {
+  next = files.size + 1
+  copied = files[3].1.replace(`"season": 4`, "\"season\": {next}")
+  name = "{next.zero_pad(2)}.json"
+  named_files = files[..] + [(name[..], copied[..])]
+  expect read_seasons(named_files).size == next
+  expect read_released(named_files) fails _
+}
+
 type Edit = budget | order | removal | id | cap | cost | needed_rank | needed_skill | rival
 
 test "a fingerprint changes with any rule" {
