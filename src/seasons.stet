@@ -46,6 +46,12 @@ type Mistake =
 
 // A new season that has no fingerprint yet can be built and tried, but it fails the tests.
 fn read_released(named_files: [(Str, [u8])]) -> Seasons {
+  // **Every season has its fingerprint, and every fingerprint its season.**
+  claim if succeeds {
+    result.size == fingerprints.size
+      and every at, tree in result { fingerprint(tree) == fingerprints[at] }
+  }
+
   seasons = read_seasons(named_files)
   for at, expected in fingerprints {
     tree = seasons.get(at) else fail Mistake.missing(at + 1)
