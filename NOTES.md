@@ -15,7 +15,8 @@ None.
    kept beside the skills before it in the current tree.
 6. The new code holds exactly the build that I'm shown.
 7. I'm shown nothing unless the old Python module agrees about both codes.
-8. My code means the same build for good, so a released tree's rules and order never change.
+8. My code means the same build for good. No program can be built while a season lacks its fingerprint, or
+   differs from it in rules or order.
 9. For each lost rank, I'm told every rule that's in its way, or else that the points ran out. A rival that's
    later in the tree only counts as in its way with `--restore` or `--keep`.
 10. I get a rank that I never had only where one of my surviving original skills needs it, directly or through

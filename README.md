@@ -84,8 +84,8 @@ legacy/sharecodes is the old encoder and decoder, and its first comment describe
 Both programs take their trees from legacy/sharecodes/seasons. To start a season, add the next file,
 such as 05.json, and build again. A skill's `requires` and `excludes` can name only skills above it.
 Never change the rules or the order in a released tree, since that changes what its codes mean.
-src/seasons.stet has a fingerprint of each tree, so such an edit stops the build. A new season can be
-built, but fails the tests until you add its fingerprint, which the failure shows.
+src/seasons.stet has a fingerprint of each tree, so such an edit stops the build. A new season stops it
+too, until you add its fingerprint, which the message shows.
 slow/seasons.sh tries all this on a copy of the project. The gate doesn't run it.
 
 ## What's proved
@@ -150,8 +150,8 @@ These hold for any trees, and not just the four here. Two gaps apply throughout:
   src/tree.stet.
 
 ## What's checked on every build
-Each season's file is named for its season, and no released tree is missing, or has other rules or another
-order than its fingerprint says.
+Each season's file is named for its season, and has a fingerprint. No released tree is missing, or has other
+rules or another order than its fingerprint says.
 
 ## What's checked on every run
 Before a report is printed, the old module has to read each of the two codes as the same build, and

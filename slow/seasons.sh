@@ -43,12 +43,16 @@ mv kept.json "$seasons/02.json"
 
 # Starting a season takes just what README.md says: its file, and then its fingerprint.
 next_tree > "$next_file"
+expect_no_build "has no fingerprint.*season = $next,"
+fingerprint=$(grep -oE '[0-9a-f]{16}' log | head -1)
+sed "/^const fingerprints/,/^]/s/^]/  \"$fingerprint\",\n]/" src/seasons.stet > pinned.stet
+mv pinned.stet src/seasons.stet
 stet build > log 2>&1 || { cat log; exit 1; }
 tmp/main 67H | grep -q "^Into season $next,"
-if stet test src/seasons.tests > log 2>&1; then echo "the tests passed with no fingerprint"; exit 1; fi
-fingerprint=$(grep -oE '"[0-9a-f]{16}"' log | grep -vxF "$(grep -oE '"[0-9a-f]{16}"' src/seasons.stet)" | head -1)
-sed "/^const fingerprints/,/^]/s/^]/  $fingerprint,\n]/" src/seasons.stet > pinned.stet
-mv pinned.stet src/seasons.stet
 stet test --scripts > log 2>&1 || { cat log; exit 1; }
+
+# From then on, it's guarded as any other season is.
+next_tree | sed '/"id": "vigor"/s/"max_rank": 5/"max_rank": 4/' > "$next_file"
+expect_no_build edited
 
 echo passed

@@ -1,5 +1,6 @@
 // Every season's tree. They're read from the old module's own files when the program is built, so
-// the two can't drift apart. A malformed tree, or an edit to a released one, stops the build.
+// the two can't drift apart. A malformed tree, or one that doesn't have its fingerprint, stops the
+// build.
 import codec
 import json { Json }
 import sha256
@@ -20,7 +21,11 @@ const fingerprints: List<Text> = [
   "b37c3a59674f8334",
 ]
 
-pub const released: Seasons = read_released(files) catch e {
+pub const released: Seasons = read_released(files, fingerprints) catch e {
+  if e is Mistake.no_fingerprint(season, to_add) {
+    panic("a season has no fingerprint, so add this one to `fingerprints`: {season}, {to_add}")
+  }
+
   panic("a season's file is wrong: {e}")
 }
 
@@ -43,19 +48,22 @@ type Mistake =
   | no_seasons
   | missing(season: Int)
   | edited(season: Int)
+  | no_fingerprint(season: Int, to_add: Text)
 
-// A new season that has no fingerprint yet can be built and tried, but it fails the tests.
-fn read_released(named_files: [(Str, [u8])]) -> Seasons {
+fn read_released(named_files: [(Str, [u8])], recorded: [Text]) -> Seasons {
   // **Every season has its fingerprint, and every fingerprint its season.**
   claim if succeeds {
-    result.size == fingerprints.size
-      and every at, tree in result { fingerprint(tree) == fingerprints[at] }
+    result.size == recorded.size and every at, tree in result { fingerprint(tree) == recorded[at] }
   }
 
   seasons = read_seasons(named_files)
-  for at, expected in fingerprints {
+  for at, expected in recorded {
     tree = seasons.get(at) else fail Mistake.missing(at + 1)
     if fingerprint(tree) != expected { fail Mistake.edited(tree.season) }
+  }
+
+  if seasons.get(recorded.size) is some(tree) {
+    fail Mistake.no_fingerprint(tree.season, fingerprint(tree))
   }
 
   seasons

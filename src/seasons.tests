@@ -56,8 +56,14 @@ test "a new season is refused until it has a fingerprint" {
   copied = files[3].1.replace(`"season": 4`, "\"season\": {next}")
   name = "{next.zero_pad(2)}.json"
   named_files = files[..] + [(name[..], copied[..])]
-  expect read_seasons(named_files).size == next
-  expect read_released(named_files) fails _
+  to_add = fingerprint(read_seasons(named_files)[next - 1])
+  expect read_released(named_files, fingerprints) fails Mistake.no_fingerprint(next, to_add)
+
+  recorded = fingerprints + [to_add]
+  expect read_released(named_files, recorded).size == next
+
+  edited = copied.replace(`"Vigor", "max_rank": 5`, `"Vigor", "max_rank": 4`)
+  expect read_released(files[..] + [(name[..], edited[..])], recorded) fails Mistake.edited(next)
 }
 
 type Edit = budget | order | removal | id | cap | cost | needed_rank | needed_skill | rival
@@ -94,10 +100,10 @@ test "the real files are refused if any number in them has changed" (seed: u64) 
     named_files.push((name, if name == edited_name { edited[..] } else { bytes }))
   }
 
-  expect read_released(named_files) fails _
+  expect read_released(named_files, fingerprints) fails _
 }
 
 test "the real files are refused if the latest are missing" {
-  expect read_released(files) == released
-  expect read_released(files[..each(0..files.size)]) fails _
+  expect read_released(files, fingerprints) == released
+  expect read_released(files[..each(0..files.size)], fingerprints) fails _
 }
