@@ -88,19 +88,30 @@ test "a fingerprint changes with any rule" {
   expect fingerprint(Tree { ..tree, budget, skills: edited }) != fingerprints[1]
 }
 
-test "the real files are refused if any number in them has changed" (seed: u64) {
-  var rng = random.new(seed)
-  (edited_name, original) = files[rng.below(files.size)]
-  var edited = copy original, at = 0
-  while not edited[at].is_digit() { at = rng.below(edited.size) }
-  edited[at] = '0' + u8((Int(edited[at] - '0') + 1 + rng.below(9)) % 10)
-
+// Reads the real files, with other contents for the one at this position.
+fn read_edited(edited_at: Int, edited: [u8]) -> Seasons {
   var named_files = List<(Str, [u8])>()
-  for (name, bytes) in files {
-    named_files.push((name, if name == edited_name { edited[..] } else { bytes }))
+  for at, (name, bytes) in files {
+    named_files.push((name, if at == edited_at { edited } else { bytes }))
   }
 
-  expect read_released(named_files, fingerprints) fails _
+  read_released(named_files, fingerprints)
+}
+
+test "the real files are refused if a name in them has changed" {
+  swapped = files[3].1.replace("Vigor", "?").replace("Focus", "Vigor").replace("?", "Focus")
+  expect read_edited(3, swapped) fails Mistake.edited(4)
+  expect read_edited(2, files[2].1.replace("Lockpicking", "Haggling")) fails Mistake.edited(3)
+  expect read_edited(0, files[0].1.replace("First Light", "Last Light")) fails Mistake.edited(1)
+}
+
+test "the real files are refused if any number in them has changed" (seed: u64) {
+  var rng = random.new(seed)
+  file = rng.below(files.size)
+  var edited = copy files[file].1, at = 0
+  while not edited[at].is_digit() { at = rng.below(edited.size) }
+  edited[at] = '0' + u8((Int(edited[at] - '0') + 1 + rng.below(9)) % 10)
+  expect read_edited(file, edited) fails _
 }
 
 test "the real files are refused if the latest are missing" {
