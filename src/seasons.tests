@@ -1,4 +1,5 @@
 import random
+import ./helpers { random_tree }
 
 fn season_file(season: Int, skills: Str = "") -> List<u8> {
   concat([`{"season":`, "{season}", `,"name":"Test","budget":9,"skills":[`, skills, "]}"])
@@ -112,6 +113,28 @@ test "the real files are refused if any number in them has changed" (seed: u64) 
   while not edited[at].is_digit() { at = rng.below(edited.size) }
   edited[at] = '0' + u8((Int(edited[at] - '0') + 1 + rng.below(9)) % 10)
   expect read_edited(file, edited) fails _
+}
+
+// This doesn't go by the fields, so it covers any that are added later.
+test "the real files are refused if any word in them has changed" {
+  file = each(0..files.size)
+  original = files[file].1
+  for at in 1..original.size {
+    if original[at - 1].is_letter() and not original[at].is_letter() {
+      expect read_edited(file, concat([original[..at], "s", original[at..]])) fails _
+    }
+  }
+}
+
+test "any other name gives another fingerprint" (seed: u64, name: Text) {
+  var rng = random.new(seed)
+  tree = random_tree(edit rng)
+  expect (fingerprint(Tree { ..tree, name }) == fingerprint(tree)) == (name == tree.name)
+  for at, skill in tree.skills {
+    var skills = copy tree.skills
+    skills[at].name = name
+    expect (fingerprint(Tree { ..tree, skills }) == fingerprint(tree)) == (name == skill.name)
+  }
 }
 
 test "the real files are refused if the latest are missing" {
