@@ -16,7 +16,7 @@ None.
 6. The new code holds exactly the build that I'm shown.
 7. I'm shown nothing unless the old Python module agrees about both codes.
 8. My code means the same build for good. No program can be built while a season lacks its fingerprint, or
-   differs from it in rules or order.
+   differs from it in rules, order or names.
 9. For each lost rank, I'm told every rule that's in its way, or else that the points ran out. A rival that's
    later in the tree only counts as in its way with `--restore` or `--keep`.
 10. I get a rank that I never had only where one of my surviving original skills needs it, directly or through
@@ -29,6 +29,7 @@ None.
 
 ## Other rules
 - The current season is the one with the highest number.
+- A fingerprint leaves out a file's layout, and the order within a skill's `requires` or `excludes`.
 - A skill is the same skill in two seasons if it has the same id, even if its name has changed.
 - If two of a build's skills have become rivals, the one that gets a rank first is kept. Without options,
   that goes by the current tree's order.

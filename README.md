@@ -83,7 +83,8 @@ legacy/sharecodes is the old encoder and decoder, and its first comment describe
 
 Both programs take their trees from legacy/sharecodes/seasons. To start a season, add the next file,
 such as 05.json, and build again. A skill's `requires` and `excludes` can name only skills above it.
-Never change the rules or the order in a released tree, since that changes what its codes mean.
+Never change the rules, the order or the names in a released tree, since that changes what its codes mean. A new
+name, for a season or a skill, waits for the next season.
 src/seasons.stet has a fingerprint of each tree, so such an edit stops the build. A new season stops it
 too, until you add its fingerprint, which the message shows.
 slow/seasons.sh tries all this on a copy of the project. The gate doesn't run it.
@@ -151,7 +152,7 @@ These hold for any trees, and not just the four here. Two gaps apply throughout:
 
 ## What's checked on every build
 Each season's file is named for its season, and has a fingerprint. No released tree is missing, or has other
-rules or another order than its fingerprint says.
+rules, another order or other names than its fingerprint says.
 
 ## What's checked on every run
 Before a report is printed, the old module has to read each of the two codes as the same build, and
@@ -159,7 +160,7 @@ write that build as the same code. It's given the plain code, since it can't rea
 read the same trees, so this can't notice an edit to one.
 
 ## What's only tested
-- That a fingerprint changes with any rule, and that some known codes keep their meaning.
+- That a fingerprint changes with any rule or name, and that some known codes keep their meaning.
 - The report's whole text. src/player.tests reads it back, and checks every skill, number and reason, for
   random builds in every season and between random trees.
 - That a restored build is just the one that the three steps give, and when a NAME is refused. src/by_hand.tests

@@ -41,6 +41,12 @@ sed '/"id": "harpoon"/s/"max_rank": 3/"max_rank": 4/' kept.json > "$seasons/02.j
 expect_no_build edited
 mv kept.json "$seasons/02.json"
 
+# This one would show 6A8's Vigor as Focus.
+cp "$seasons/04.json" kept.json
+sed 's/"Vigor"/"?"/; s/"Focus"/"Vigor"/; s/"?"/"Focus"/' kept.json > "$seasons/04.json"
+expect_no_build edited
+mv kept.json "$seasons/04.json"
+
 # Starting a season takes just what README.md says: its file, and then its fingerprint.
 next_tree > "$next_file"
 expect_no_build "has no fingerprint.*season = $next,"

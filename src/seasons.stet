@@ -15,10 +15,10 @@ const files = embed "../legacy/sharecodes/seasons/"
 // A fingerprint of each released tree. These never change: if one stops matching, players' codes
 // have changed their meaning, so undo the edit and start a new season instead.
 const fingerprints: List<Text> = [
-  "20445c55cd9a52a7",
-  "88635e2d1fbf084f",
-  "32cfa211dfa6c599",
-  "b37c3a59674f8334",
+  "2b9f391d5332bc4a",
+  "b44420b7fdf5197e",
+  "1a61c15d7508e255",
+  "e0257c5e966fc9c8",
 ]
 
 pub const released: Seasons = read_released(files, fingerprints) catch e {
@@ -69,18 +69,22 @@ fn read_released(named_files: [(Str, [u8])], recorded: [Text]) -> Seasons {
   seasons
 }
 
-// This covers all that decides what a code means. It leaves out the names, which are only shown.
+// This covers all that decides what a code means to a player, so the names are in it too.
 fn fingerprint(tree: Tree) -> Text {
-  var lines: List<Text> = ["budget {tree.budget}"]
+  var lines: List<Text> = ["{sized(tree.name)}, budget {tree.budget}"]
   for skill in tree.skills {
-    needs = skill.prerequisites.map(needed => "{tree.skills[needed.skill].id}:{needed.rank}")
-    rivals = skill.rivals.map(rival => copy tree.skills[rival].id)
+    needs = skill.prerequisites.map(needed => "{sized(tree.skills[needed.skill].id)}:{needed.rank}")
+    rivals = skill.rivals.map(rival => sized(tree.skills[rival].id))
     links = "needs {needs.sorted().join(" ")}, rivals {rivals.sorted().join(" ")}"
-    lines.push("{skill.id}, cap {skill.max_rank}, cost {skill.cost}, {links}")
+    terms = "cap {skill.max_rank}, cost {skill.cost}"
+    lines.push("{sized(skill.id)}, {sized(skill.name)}, {terms}, {links}")
   }
 
   codec.hex(sha256.sha256(lines.join("\n"))[..8])
 }
+
+// A name or an id can hold any text, so its size says where it ends.
+fn sized(text: Str) -> Text { "{text.size}:{text}" }
 
 fn read_seasons(named_files: [(Str, [u8])]) -> Seasons {
   var trees = List<Tree>()
