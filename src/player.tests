@@ -199,9 +199,19 @@ fn reasons(carried: Build, at: Int, had: Int, is_restored: Bool) -> List<Text> {
 
   if is_restored and notes.any(note => note.starts_with("It needs ")) {
     won = lifted(carried.tree, ranks_in(carried.tree, carried), at, 1)
-    more = by_hand.cost(carried.tree, won) - price_of(carried)
-    if obeys(carried.tree, won) { notes.push("Winning back a rank would take {points(more)}.") }
+    if obeys(carried.tree, won) {
+      notes.append(quote(carried, by_hand.cost(carried.tree, won)))
+    }
   }
 
   notes
+}
+
+// What a player is told about winning back a rank, if the whole build would then cost `total`.
+fn quote(carried: Build, total: Int) -> List<Text> {
+  budget = carried.tree.budget
+  price = "Winning back a rank would take {points(total - price_of(carried))}."
+  if total <= budget { return [price] }
+  over = points(total - budget)
+  [price, "That would put the build {over} over this season's budget of {budget.with_commas()}."]
 }

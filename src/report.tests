@@ -180,6 +180,18 @@ test "a rank is priced however far over the budget it is, unless a cap or a riva
   expect report(migration, "CODE").contains("which this build lacks.\n{price}\nBought: none")
 }
 
+// Winning E back takes 5 points, and the other skills keep 2, if the budget covers them.
+test "a price is judged against every budget around it" {
+  var skills = copy easy.skills
+  skills[3].cost = 2
+  skills[4].prerequisites = [Prerequisite { skill: 3, rank: 2 }]
+  original = Build(easy, [1, 1, 0, 0, 1])
+  migration = Migration(original, Tree { ..easy, budget: each(0..10), skills }, :restore([]))
+  text = report(migration, "CODE")
+  expect text.contains("Winning back a rank would take 5 points.")
+  expect_true_report(text, original, migration.carried, "CODE", is_restored: true)
+}
+
 test "the largest ranks and costs are reported in full" {
   skill = Skill { id: "might", name: "Might", max_rank: 1000, cost: 1000 }
   tree = Tree { season: 1, name: "Vast", budget: 1_000_000, skills: [skill] }
