@@ -25,7 +25,9 @@ None.
 12. With `--restore` or `--keep`, no lost rank could still be won back from my refund, prerequisites included.
 13. When my pasted code is accepted, I get exactly the report of that code in capitals, without its spaces and
     dashes.
-14. Every code that was accepted before pasted codes were read gives the same report as it did then.
+14. Every code that was accepted before pasted codes were read gives the same report as it did then, apart
+    from the line that rule 15 adds.
+15. I'm told whenever a quoted price would break the season's budget, and only then.
 
 ## Other rules
 - The current season is the one with the highest number.
@@ -38,6 +40,7 @@ None.
 - Without `--restore` or `--keep`, a missing prerequisite is never bought, even if the refund would pay for it.
 - If the current budget is below the original spending, the excess counts as refunded, and wins nothing back.
 - The points are only given as a reason for a loss if no other rule stops the skill's next rank.
+- A budget of 1,000 or more is shown with commas, as points are.
 - A lower cap is listed after all rivals, later ones included.
 - If two of a build's skills share a name, NAME means the earlier one, in the tree whose names matched.
 - In a code, a to z count as their capitals, and spaces and plain dashes are skipped. Any other character that

@@ -65,7 +65,10 @@ than the original did. Nothing is ever lowered. Starting from an empty build, th
 
 "Changes" then counts each skill only up to its original rank, and names a rival wherever it is in the tree.
 If a lost skill lacks a prerequisite, and more points could win a rank back, its entry says how many.
-That price ignores the season's budget, so it can be more than the build has room for.
+If "Now spent" plus that price is more than the season's budget, the next line says so. Each price is judged alone.
+
+    Winning back a rank would take 3 points.
+    That would put the build 1 point over this season's budget of 70.
 
 ## Limits
 - An extra or a missing character isn't always caught: 5HM4YR and 5HMG4YR are both valid, and so are
@@ -128,6 +131,8 @@ These hold for any trees, and not just the four here. Two gaps apply throughout:
 - If there's a report, the skill that was found for each NAME has a rank. Finding it is only tested.
 - A lost skill that lacks a prerequisite is priced at the fewest points that would win a rank back, ignoring
   the budget. It has no price if a cap or a rival rules that out, and no other skill has one.
+- A price gets a warning just if it and the build's spending come to more than the budget, and the warning has
+  the right number of points.
 - Each skill above its original rank counts as bought, with the right name, ranks and points, and no other does.
 
 **The report**
@@ -136,7 +141,7 @@ These hold for any trees, and not just the four here. Two gaps apply throughout:
 - Its table is made from one row for each carried skill, with the right name, rank, cap and points.
 - Each of the player's skills that lost a rank, or whose points changed, has an entry, with a sentence
   for each of its reasons. Each purchase has a line.
-- The rest is only tested: what those entries and lines say, that a price is shown, which seasons are named,
+- The rest is only tested: what those entries and lines say, that a price and its warning are shown, which seasons are named,
   the headings and layout, and that nothing else comes before the totals.
 
 **The command, apart from `--help` and a wrong command line**

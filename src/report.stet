@@ -13,14 +13,14 @@ pub fn report(migration: Migration, new_code: Str) -> Text {
 
   // It lists the carried build's skills, and what became of each of the player's own.
   claim result.contains(unicode.format_table(skill_rows(migration.carried), []))
-  claim result.contains(changes(migration.outcomes))
+  claim result.contains(changes(migration.outcomes, migration.carried))
   claim if migration.plan is :restore(_) { result.contains(receipt(migration.bought)) }
 
   (original, carried) = (migration.original, migration.carried)
   var sections: List<Text> = [
     "From {title(original.tree)}\nInto {title(carried.tree)}\n",
     section("Surviving skills", unicode.format_table(skill_rows(carried), [])),
-    section("Changes", changes(migration.outcomes)),
+    section("Changes", changes(migration.outcomes, carried)),
   ]
 
   if migration.plan is :restore(_) { sections.push(section("Bought", receipt(migration.bought))) }
@@ -85,26 +85,29 @@ spec fn is_row_for(row: [Text], skill: Skill, rank: Int) -> Bool {
     and row[2] == in_points(rank * skill.cost)
 }
 
-fn changes(outcomes: [Outcome]) -> Text {
-  claim every outcome in outcomes { result.contains(change(outcome)) }
+fn changes(outcomes: [Outcome], carried: Build) -> Text {
+  claim every outcome in outcomes { result.contains(change(outcome, carried)) }
 
-  outcomes.map(outcome => change(outcome)).join("")
+  outcomes.map(outcome => change(outcome, carried)).join("")
 }
 
 // This is empty for a skill that wasn't taken, or that's just as it was.
-fn change(outcome: Outcome) -> Text {
+fn change(outcome: Outcome, carried: Build) -> Text {
   claim if outcome.had > 0 {
     every obstacle in outcome.obstacles { result.contains(explain(obstacle)) }
   }
 
-  claim if is_news(outcome) and outcome.to_win_back is some(cost) { result.contains(offer(cost)) }
+  claim if is_news(outcome) and outcome.to_win_back is some(cost) {
+    every line in offer(cost, carried) { result.contains(line) }
+  }
+
   claim result.is_empty()
     or result.starts_with("  " + outcome.before.name + ": " + headline(outcome))
   claim result.is_empty() == not is_news(outcome)
 
   var notes = new_terms(outcome) + outcome.obstacles.map(obstacle => explain(obstacle))
   if outcome.had == 0 or notes.is_empty() { return "" }
-  if outcome.to_win_back is some(cost) { notes.push(offer(cost)) }
+  if outcome.to_win_back is some(cost) { notes.append(offer(cost, carried)) }
 
   var text = "  {outcome.before.name}: {headline(outcome)}\n"
   for at, note in notes {
@@ -170,7 +173,26 @@ fn explain(obstacle: Obstacle) -> Text {
   }
 }
 
-fn offer(cost: Int) -> Text { "Winning back a rank would take {points(cost)}." }
+fn offer(cost: Int, carried: Build) -> List<Text> {
+  // **A price is followed by a warning just if paying it would break the budget.**
+  spec excess = carried.price() + cost - carried.tree.budget
+  claim result.size == if excess > 0 { 2 } else { 1 }
+  claim if excess > 0 {
+    result[1].bytes.starts_with("That would put the build " + in_points(excess))
+  }
+
+  budget = carried.tree.budget
+  room = budget - carried.spent()
+  var lines: List<Text> = ["Winning back a rank would take {points(cost)}."]
+  if cost > room {
+    over = points(cost - room)
+    lines.push(
+      "That would put the build {over} over this season's budget of {budget.with_commas()}."
+    )
+  }
+
+  lines
+}
 
 fn receipt(bought: [Purchase]) -> Text {
   claim every purchase in bought { result.contains(receipt_line(purchase)) }

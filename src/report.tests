@@ -173,6 +173,7 @@ test "a rank is priced however far over the budget it is, unless a cap or a riva
   migration = Migration(Build(easy, [1, 0, 0, 0, 3]), Tree { ..easy, skills }, :restore([]))
   price = if hindrance == "none" {
     "    Winning back a rank would take 3,000,001 points.\n"
+      + "    That would put the build 2,999,987 points over this season's budget of 15.\n"
   } else {
     ""
   }
