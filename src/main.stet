@@ -121,8 +121,8 @@ fn refuse_name(problem: CannotKeep) -> u8 {
 }
 
 fn main() -> u8 {
-  // A code is run just if it's accepted, once, in capitals and without its spaces and dashes, and
-  // exits with 0 just if that succeeds. So the report can't depend on how the code was pasted.
+  // Just an accepted code is run, once, in capitals and without its spaces and dashes. So the
+  // report can't depend on how it was pasted. The exit code is 0 just if that run succeeds.
   claim before run(seasons, code, plan) {
     seasons == released and any cli.read<Options>(_, _, _, _, _) returned options {
       accept(released, options.code) returned _

@@ -37,8 +37,6 @@ pub fn accept(seasons: Seasons, pasted: Str) -> Text {
   code = tidy(pasted)
   _ = decode(seasons, code)
   for at, character in pasted.bytes {
-    invariant every done in 0..at { not is_doubtful_gap(seasons, pasted, done) }
-
     if character is not (' ' | '-') { continue }
 
     // A run of spaces and dashes can be very long, and trying its first covers them all.
@@ -152,7 +150,7 @@ pub proof fn a_typo_never_gives_another_code(
   if not is_in_alphabet(plain(good)) or not is_in_alphabet(plain(mistyped)) { return }
   if not is_code(seasons, plain(good)) or not is_code(seasons, plain(mistyped)) { return }
 
-  // If a gap and a character change places, the text that has the gap is refused.
+  // If one text has a gap where the other has a character, the one that has the gap is refused.
   if mistyped == good.bytes.with_item_at(at, typo) and is_skipped(typo) != is_skipped(good[at]) {
     if is_skipped(typo) {
       a_gap_for_a_character_is_doubtful(seasons, good, mistyped, at)
@@ -191,10 +189,9 @@ proof fn plain_with_item_at(text: [u8], at: Int, character: u8) {
   require 0 <= at < text.size
   claim plain(text.with_item_at(at, character))
     == plain(text[..at]) + plain([character]) + plain(text[at + 1..])
-
-  plain_in_parts(text.with_item_at(at, character), text[..at], [character], text[at + 1..])
 }
 
+// A valid code is refused once a space or a dash takes the place of one of its characters.
 proof fn a_gap_for_a_character_is_doubtful(seasons: Seasons, whole: [u8], gapped: [u8], at: Int) {
   require 0 <= at < min(whole.size, gapped.size), whole == gapped.with_item_at(at, whole[at])
   require is_skipped(gapped[at]), not is_skipped(whole[at])
