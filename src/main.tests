@@ -564,13 +564,25 @@ fn report_for(code: Str, options: [Text] = []) -> Text {
   Stdout.out.utf8_lossy()
 }
 
+// The first four seasons accept this text, though a later one may give it a doubtful gap.
+fn expect_read_as(pasted: Str, code: Str, options: [Text] = []) {
+  expect accept(copy released[..4], pasted) == code
+  if could_be_a_longer_code(pasted) {
+    expect released.size > 4 and run_on(pasted, options) == 1 and Log.lines == [doubtful_gap]
+    Log.lines.clear()
+  } else {
+    expect report_for(pasted, options) == report_for(code, options)
+  }
+}
+
 // The tests above and the next one have these codes' whole reports.
 test "a pasted code gets the report of the plain one" {
-  expect report_for(each("5hm4yr", "5HM4YR ", "5h-m4yr")) == report_for("5HM4YR")
-  expect report_for("-5hmg4yr-") == report_for("5HMG4YR")
-  expect report_for("dbvy-vpc9-y6q9-me") == report_for("DBVYVPC9Y6Q9ME")
-  expect report_for("66CMC-MDW44", ["--restore"]) == report_for("66CMCMDW44", ["--restore"])
-  expect report_for(" 9vks - Dnk ", ["--keep", "tracking"])
+  expect_read_as(each("5hm4yr", "5HM4YR ", "5h-m4yr"), "5HM4YR")
+  expect_read_as("-5hmg4yr-", "5HMG4YR")
+  expect_read_as("dbvy-vpc9-y6q9-me", "DBVYVPC9Y6Q9ME")
+  expect_read_as("66CMC-MDW44", "66CMCMDW44", ["--restore"])
+  expect_read_as(" 9vks - Dnk ", "9VKSDNK", ["--keep", "tracking"])
+  expect report_for("9VKSDNK", ["--keep", "tracking"])
     == report_for("9VKSDNK", ["--keep", "Tracking"])
 }
 
@@ -697,7 +709,7 @@ test "spaces and dashes that can't stand for a character are skipped" {
     New code: G2CRTZ4
 
     """
-  expect report_for("5h-mg4 yr") == report_for("5HMG4YR")
+  expect_read_as("5h-mg4 yr", "5HMG4YR")
 }
 
 test "no other character is skipped, or read as a code's" {

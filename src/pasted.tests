@@ -48,5 +48,5 @@ test "a gap is only doubted for the code of a known season" {
 // The format can't prevent this, as README.md says.
 test "a stray 2 at the end can give another code, even after a space" {
   expect accept(released, "467") == "467"
-  expect accept(released, "467 2") == "4672"
+  expect accept(copy released[..4], "467 2") == "4672"
 }

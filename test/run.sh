@@ -30,6 +30,7 @@ grep -qx 'Bought: none' out
 grep -qx "New code: $new_code" out
 
 # A pasted code gets the same report, even with as many spaces and dashes as an argument can hold.
+# From season 10, one of these gaps could stand for a character, and would then have to move.
 expect_exit 0 "dbvy$(yes ' -' | head -n 65500 | tr -d '\n')vpc9-y6q9-me " --keep focus
 cmp out once
 
