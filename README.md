@@ -38,8 +38,9 @@ A code can be in any case, and spaces and plain dashes in it are skipped. So the
     $ tmp/main dbvy-vpc9-y6q9-me
     $ tmp/main "5hm4 yr "
 
-A space or a dash could also be a typo for a character. So a code is refused if a code's character in place of any
-one of them, even at either end, would give a valid code too. `5HM-4YR` is refused, since it could be `5HMG4YR`.
+A space or a dash could also be a typo for a character. So a code is refused if a code's character in place of
+any one of them, even at either end, would give a valid code of any known season. `5HM-4YR` is refused, since it
+could be `5HMG4YR`.
 
 The code is one argument, so one with spaces needs quotes. One that starts with a dash can be taken for an
 option, unless `--` comes before it. The new code is always in capitals, with nothing between them.
@@ -75,7 +76,7 @@ If "Now spent" plus that price is more than the season's budget, the next line s
   467 and 4672. The format stays, since the old module must read every code. A stray 2 at the end,
   even after a space, is the likeliest to slip through: `"467 2"` is read as 4672.
 - A few good pasted codes are refused, such as `" 5hm 4yr"`, since a space or a dash in them could stand for a
-  character. Each new season adds a few more. They're still read without their spaces and dashes.
+  character. Each new season adds a few more. To have one read, give it without its spaces and dashes.
 - A tree with a skill that can never be taken is accepted, since we follow the game's trees as they ship.
 
 ## The old module and the seasons
@@ -141,8 +142,8 @@ These hold for any trees, and not just the four here. Two gaps apply throughout:
 - Its table is made from one row for each carried skill, with the right name, rank, cap and points.
 - Each of the player's skills that lost a rank, or whose points changed, has an entry, with a sentence
   for each of its reasons. Each purchase has a line.
-- The rest is only tested: what those entries and lines say, that a price and its warning are shown, which seasons are named,
-  the headings and layout, and that nothing else comes before the totals.
+- The rest is only tested: what those entries and lines say, that a price and its warning are shown, which
+  seasons are named, the headings and layout, and that nothing else comes before the totals.
 
 **The command, apart from `--help` and a wrong command line**
 - Nothing is looked up or reported unless the pasted text is accepted. The old module and the report are then
