@@ -1,9 +1,9 @@
 import random
-import ./helpers { build_in, random_build, random_tree, summary }
+import ./helpers { build_in, random_build, random_tree, season_4, summary }
 import ./seasons { released }
 
 fn carried(season: Int, ranks: [(Text, Int)]) -> Text {
-  summary(carry(build_in(season, ranks), released[3]))
+  summary(carry(build_in(season, ranks), season_4))
 }
 
 test "a skill is followed through a move and a new name" {

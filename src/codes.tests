@@ -1,5 +1,5 @@
 import random
-import ./helpers { random_build, summary }
+import ./helpers { first_four_seasons, random_build, summary }
 import ./seasons { released }
 
 // The old module made these. If one fails after a tree was edited, that edit broke players' codes.
@@ -42,7 +42,7 @@ test "a code can be wider than 64 bits" {
 }
 
 test "a well-spelled number that isn't a build is refused" {
-  expect decode(copy released[..4], "79") fails NotABuild.unknown_season(5)
+  expect decode(first_four_seasons, "79") fails NotABuild.unknown_season(5)
   expect decode(released, "44D") fails NotABuild.unknown_season(0)
   expect decode(released, "3222222222222222222222222222222N") fails NotABuild.too_many_choices(1)
 }

@@ -4,8 +4,14 @@ import ./build { Build }
 import ./codes
 import ./digits
 import ./old_module { OldBuild, OldModule }
-import ./seasons { released }
+import ./seasons { Seasons, released }
 import ./tree { Prerequisite, Rank, Skill, Tree }
+
+// A new season changes every report and new code, and can make a gap in a pasted code doubtful. A
+// released one never changes. So tests with exact answers stop at season 4, and stay true when
+// seasons are added. Tests that work their answers out use all of `released`.
+pub const first_four_seasons: Seasons = copy released[..4]
+pub const season_4 = released[3]
 
 // The skills that a build has taken, as in "vigor 2, focus 1".
 pub fn summary(build: Build) -> Text {

@@ -4,7 +4,7 @@ import random
 import system { FakeEnv, FakeLog, FakeStdout }
 import ./by_hand
 import ./carry { carry }
-import ./helpers { empty_code, random_build, random_favorites, random_paste }
+import ./helpers { empty_code, first_four_seasons, random_build, random_favorites, random_paste }
 import ./old_module { OldBuild, OldModule }
 import ./pasted { tidy }
 import ./player { expect_true_report }
@@ -18,7 +18,7 @@ fn run_on(code: Str, options: [Text] = []) -> u8 {
 }
 
 test "an old code is carried over, and the old module is asked about both codes" {
-  run(copy released[..4], "5HM4YR", :carry)
+  run(first_four_seasons, "5HM4YR", :carry)
   expect Log.lines.is_empty()
   expect Stdout.out == """
     From season 1, First Light
@@ -126,7 +126,7 @@ test "nothing is printed if the old module fails at any of its four calls" {
 test "a missing code is a mistake in the command line" { expect main() == 2 }
 
 test "a refund wins a skill back" {
-  run(copy released[..4], "5HM4YR", :restore([]))
+  run(first_four_seasons, "5HM4YR", :restore([]))
   expect Stdout.out == """
     From season 1, First Light
     Into season 4, The Long Night
@@ -153,7 +153,7 @@ test "a refund wins a skill back" {
 }
 
 test "several skills are won back, until the points run out" {
-  run(copy released[..4], "66CMCMDW44", :restore([]))
+  run(first_four_seasons, "66CMCMDW44", :restore([]))
   expect Stdout.out == """
     From season 2, The Drowned Coast
     Into season 4, The Long Night
@@ -189,7 +189,7 @@ test "several skills are won back, until the points run out" {
 }
 
 test "a named skill goes first, and the one that it crowds out is priced" {
-  run(copy released[..4], "66CMCMDW44", :restore(["Pack Leader"]))
+  run(first_four_seasons, "66CMCMDW44", :restore(["Pack Leader"]))
   expect Stdout.out == """
     From season 2, The Drowned Coast
     Into season 4, The Long Night
@@ -225,7 +225,7 @@ test "a named skill goes first, and the one that it crowds out is priced" {
 }
 
 test "names choose between rivals, in any case and from either season" {
-  run(copy released[..4], "372K6WF9", :restore(["ice armor", "Kindle", "SPARK"]))
+  run(first_four_seasons, "372K6WF9", :restore(["ice armor", "Kindle", "SPARK"]))
   expect Stdout.out == """
     From season 1, First Light
     Into season 4, The Long Night
@@ -257,7 +257,7 @@ test "names choose between rivals, in any case and from either season" {
 }
 
 test "a named skill is paid for before a dearer one" {
-  run(copy released[..4], "9VKSDNK", :restore(["Tracking"]))
+  run(first_four_seasons, "9VKSDNK", :restore(["Tracking"]))
   expect Stdout.out == """
     From season 1, First Light
     Into season 4, The Long Night
@@ -287,7 +287,7 @@ test "a named skill is paid for before a dearer one" {
 }
 
 test "winning back a rank takes all the prerequisites that it lacks" {
-  run(copy released[..4], "486EBTXY", :restore([]))
+  run(first_four_seasons, "486EBTXY", :restore([]))
   expect Stdout.out == """
     From season 1, First Light
     Into season 4, The Long Night
@@ -321,7 +321,7 @@ test "winning back a rank takes all the prerequisites that it lacks" {
 }
 
 test "a price that's over the budget says so" {
-  run(copy released[..4], "4K66T6NXQC9YMY", :restore([]))
+  run(first_four_seasons, "4K66T6NXQC9YMY", :restore([]))
   expect Stdout.out == """
     From season 3, Age of Embers
     Into season 4, The Long Night
@@ -363,7 +363,7 @@ test "a price that's over the budget says so" {
 }
 
 test "a price that just reaches the budget is only quoted" {
-  run(copy released[..4], "66EV96M5XVV5D", :restore([]))
+  run(first_four_seasons, "66EV96M5XVV5D", :restore([]))
   expect Stdout.out == """
     From season 3, Age of Embers
     Into season 4, The Long Night
@@ -408,7 +408,7 @@ test "a price that just reaches the budget is only quoted" {
 }
 
 test "each price is judged alone against the budget" {
-  run(copy released[..4], "3E4XVEKVS3NDP", :restore([]))
+  run(first_four_seasons, "3E4XVEKVS3NDP", :restore([]))
   expect Stdout.out == """
     From season 2, The Drowned Coast
     Into season 4, The Long Night
@@ -457,7 +457,7 @@ test "each price is judged alone against the budget" {
 }
 
 test "a price is judged against the budget with --keep too" {
-  run(copy released[..4], "AD6RYWHPQ9RNCM", :restore(["Smithing"]))
+  run(first_four_seasons, "AD6RYWHPQ9RNCM", :restore(["Smithing"]))
   expect Stdout.out == """
     From season 3, Age of Embers
     Into season 4, The Long Night
@@ -539,7 +539,7 @@ test "a bad code is refused first, then a wrong name, and then a skill that can'
 }
 
 test "a skill can't be kept beside one that needs its rival" {
-  run(copy released[..4], "372K6WF9", :restore([
+  run(first_four_seasons, "372K6WF9", :restore([
     "Wildfire", "Ice Armor",
   ])) catch CannotKeep(problem) {
     expect refuse_name(problem) == 5
@@ -566,7 +566,7 @@ fn report_for(code: Str, options: [Text] = []) -> Text {
 
 // The first four seasons accept this text, though a later one may give it a doubtful gap.
 fn expect_read_as(pasted: Str, code: Str, options: [Text] = []) {
-  expect accept(copy released[..4], pasted) == code
+  expect accept(first_four_seasons, pasted) == code
   if could_be_a_longer_code(pasted) {
     expect released.size > 4 and run_on(pasted, options) == 1 and Log.lines == [doubtful_gap]
     Log.lines.clear()
@@ -587,7 +587,7 @@ test "a pasted code gets the report of the plain one" {
 }
 
 test "a large code is read from its groups, and the old module is asked about both plain codes" {
-  run(copy released[..4], tidy("dbvy-vpc9-y6q9-me"), :carry)
+  run(first_four_seasons, tidy("dbvy-vpc9-y6q9-me"), :carry)
   expect Stdout.out == """
     From season 1, First Light
     Into season 4, The Long Night
@@ -686,7 +686,7 @@ test "a space or a dash that could stand for a character is refused, before any 
 }
 
 test "spaces and dashes that can't stand for a character are skipped" {
-  run(copy released[..4], tidy("5h-mg4 yr"), :carry)
+  run(first_four_seasons, tidy("5h-mg4 yr"), :carry)
   expect Stdout.out == """
     From season 3, Age of Embers
     Into season 4, The Long Night

@@ -1,12 +1,11 @@
 import random
-import ./helpers { build_in, random_build, random_tree }
-import ./seasons { released }
+import ./helpers { build_in, random_build, random_tree, season_4 }
 import ./tree { Prerequisite }
 
 // What becomes of the last of these skills in season 4.
 fn last_outcome(season: Int, ranks: [(Text, Int)]) -> (Int, Int, List<Obstacle>) {
   (id, _) = ranks[ranks.size - 1]
-  migration = Migration(build_in(season, ranks), released[3])
+  migration = Migration(build_in(season, ranks), season_4)
   outcome = migration.outcomes.first_where(each => each.before.id == id) else panic("no such skill")
   (outcome.kept, outcome.refund, outcome.obstacles)
 }

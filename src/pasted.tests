@@ -1,5 +1,5 @@
 import random
-import ./helpers { random_build, random_paste }
+import ./helpers { first_four_seasons, random_build, random_paste }
 import ./seasons { released }
 
 test tidy {
@@ -12,7 +12,7 @@ test tidy {
   "é-ß ſ–"            => "éßſ–"  // Unicode would make S of ß and ſ, and the last is an en dash.
 }
 
-test "any text is tidied as the ticket says" (text: Text) {
+test "tidying only drops spaces and dashes, and makes capitals of a to z" (text: Text) {
   var expected = ""
   for character in text.chars {
     match character {
@@ -48,5 +48,5 @@ test "a gap is only doubted for the code of a known season" {
 // The format can't prevent this, as README.md says.
 test "a stray 2 at the end can give another code, even after a space" {
   expect accept(released, "467") == "467"
-  expect accept(copy released[..4], "467 2") == "4672"
+  expect accept(first_four_seasons, "467 2") == "4672"
 }

@@ -1,11 +1,10 @@
 import random
-import ./helpers { build_in, random_build, random_favorites, random_tree }
+import ./helpers { build_in, random_build, random_favorites, random_tree, season_4 }
 import ./player { expect_true_report }
-import ./seasons { released }
 import ./tree { Prerequisite, Skill }
 
 fn report_on(season: Int, ranks: [(Text, Int)]) -> Text {
-  report(Migration(build_in(season, ranks), released[3]), "CODE")
+  report(Migration(build_in(season, ranks), season_4), "CODE")
 }
 
 test "every kind of change is explained" {

@@ -1,10 +1,10 @@
 import random
 import ./by_hand
-import ./helpers { build_in, random_build, random_favorites, random_tree, summary }
+import ./helpers { build_in, random_build, random_favorites, random_tree, season_4, summary }
 import ./seasons { released }
 
 fn restored(season: Int, ranks: [(Text, Int)], keep: [Text] = []) -> Text {
-  summary(restore(build_in(season, ranks), released[3], keep))
+  summary(restore(build_in(season, ranks), season_4, keep))
 }
 
 test "a refund buys a new prerequisite" {

@@ -1,5 +1,5 @@
 import random
-import ./helpers { random_tree }
+import ./helpers { first_four_seasons, random_tree }
 
 fn season_file(season: Int, skills: Str = "") -> List<u8> {
   concat([`{"season":`, "{season}", `,"name":"Test","budget":9,"skills":[`, skills, "]}"])
@@ -12,7 +12,7 @@ fn entry(id: Str, more: Str = "") -> Text {
   "\{\"id\":\"{id}\",\"name\":\"A skill\",\"max_rank\":3,\"cost\":1{more}}"
 }
 
-expect released[..4].map(tree => tree.name)
+expect first_four_seasons.map(tree => tree.name)
   == ["First Light", "The Drowned Coast", "Age of Embers", "The Long Night"]
 
 test "ids become positions" {
