@@ -4,17 +4,23 @@ import random
 import system { FakeEnv, FakeLog, FakeStdout }
 import ./by_hand
 import ./carry { carry }
-import ./helpers { empty_code, first_four_seasons, random_build, random_favorites, random_paste }
+import ./helpers { empty_code, first_four_seasons, random_build, random_favorites }
 import ./old_module { OldBuild, OldModule }
-import ./pasted { tidy }
 import ./player { expect_true_report }
 
 with Env = FakeEnv.new(), Log = FakeLog.new(), Stdout, Console = FakeStdout.new()
 
-fn run_on(code: Str, options: [Text] = []) -> u8 {
+pub fn run_on(code: Str, options: [Text] = []) -> u8 {
   Env.arguments = [code]
   Env.arguments.extend(options)
   main()
+}
+
+// What the program prints for a code that it accepts.
+pub fn report_for(code: Str, options: [Text] = []) -> Text {
+  Stdout.out.clear()
+  expect run_on(code, options) == 0 and Log.lines.is_empty()
+  Stdout.out.utf8_lossy()
 }
 
 // Takes the same steps as `main`, but with only the first four seasons. It fails where `main`
@@ -165,119 +171,4 @@ test "nothing is printed if the old module disagrees about a restored build's co
   OldModule.encode.answer_next("3N")
   OldModule.encode.answer_next("67H")
   expect run_on("3N", ["--restore"]) == 3 and Stdout.out.is_empty()
-}
-
-// What the program prints for a code that it accepts.
-fn report_for(code: Str, options: [Text] = []) -> Text {
-  Stdout.out.clear()
-  expect run_on(code, options) == 0 and Log.lines.is_empty()
-  Stdout.out.utf8_lossy()
-}
-
-// The first four seasons accept this text, though a later one may give it a doubtful gap.
-fn expect_read_as(pasted: Str, code: Str, options: [Text] = []) {
-  expect accept(first_four_seasons, pasted) == code
-  if could_be_a_longer_code(pasted) {
-    expect released.size > 4 and run_on(pasted, options) == 1 and Log.lines == [doubtful_gap]
-    Log.lines.clear()
-  } else {
-    expect report_for(pasted, options) == report_for(code, options)
-  }
-}
-
-// The whole reports in command/ include these codes'.
-test "a pasted code gets the report of the plain one" {
-  expect_read_as(each("5hm4yr", "5HM4YR ", "5h-m4yr"), "5HM4YR")
-  expect_read_as(each("-5hmg4yr-", "5h-mg4 yr"), "5HMG4YR")
-  expect_read_as("dbvy-vpc9-y6q9-me", "DBVYVPC9Y6Q9ME")
-  expect_read_as("66CMC-MDW44", "66CMCMDW44", ["--restore"])
-  expect_read_as(" 9vks - Dnk ", "9VKSDNK", ["--keep", "tracking"])
-  expect report_for("9VKSDNK", ["--keep", "tracking"])
-    == report_for("9VKSDNK", ["--keep", "Tracking"])
-}
-
-test "any code gets the same report however it's pasted, unless a gap could be a character" (
-  seed: u64,
-) {
-  var rng = random.new(seed)
-  code = codes.encode(random_build(released[rng.below(released.size)], edit rng))
-  pasted = random_paste(code, edit rng)
-
-  // After `--`, a code that starts with a dash isn't taken for an option.
-  if could_be_a_longer_code(pasted) {
-    expect run_on("--", [pasted]) == 1 and Stdout.out.is_empty() and Log.lines == [doubtful_gap]
-  } else {
-    expect report_for("--", [pasted]) == report_for(code)
-    expect report_for("--restore", ["--", pasted]) == report_for(code, ["--restore"])
-  }
-}
-
-// Tries each of a code's characters in place of each space and dash.
-fn could_be_a_longer_code(pasted: Str) -> Bool {
-  for at, gap in pasted.bytes {
-    if gap is not (' ' | '-') { continue }
-    for character in "23456789ABCDEFGHJKMNPQRSTUVWXYZ".chars {
-      filled = "{pasted[..at]}{character}{pasted[at + 1..]}"
-      _ = codes.decode(released, tidy(filled)) catch _ { continue }
-      return true
-    }
-  }
-
-  false
-}
-
-const doubtful_gap =
-  "sharecode: a space or a dash may be a typo, so check for a missing character, "
-    + "and give the code without spaces or dashes"
-
-// These could be 5HMG4YR and 4672 as well as 5HM4YR and 467.
-test "a space or a dash that could stand for a character is refused, before any name is looked up" {
-  code =
-    each("5HM-4YR", "5HM 4YR", " 5hm 4yr", "5hm - 4yr", "5hm-4yr", "-5hm4yr-", "467 ", " 5h-m4yr")
-  expect run_on(code, each([], ["--keep", "Nothing"])) == 1
-  expect Stdout.out.is_empty() and Log.lines == [doubtful_gap]
-  expect OldModule.decode never called
-}
-
-test "no other character is skipped, or read as a code's" {
-  // Beyond ASCII, these look like spaces and dashes, or are S and K in another case.
-  stray = each(
-    "0",
-    "1",
-    "i",
-    "I",
-    "l",
-    "L",
-    "o",
-    "O",
-    "\t",
-    "\n",
-    "\r",
-    "_",
-    ".",
-    "é",
-    "\u{a0}",
-    "\u{200b}",
-    "\u{2010}",
-    "\u{2013}",
-    "\u{2212}",
-    "ß",
-    "ſ",
-    "\u{212a}",
-  )
-
-  expect run_on(each("{stray}9vksdnk", "9vk{stray}dnk", "9vksdnk{stray}", " {stray}")) == 1
-  expect Stdout.out.is_empty()
-  expect Log.lines
-    == ["sharecode: a code has only the digits 2 to 9, and letters other than I, L and O"]
-}
-
-test "an argument that looks like an option isn't read as a code" {
-  expect run_on(each("--5hm4yr", "-dbvy-vpc9-y6q9-me", "---")) == 2 and Stdout.out.is_empty()
-}
-
-test "a name keeps its spaces and dashes" {
-  name = each("Ice-Armor", "IceArmor", " Ice Armor")
-  expect run_on("372k-6wf9", ["--keep", name]) == 2 and Stdout.out.is_empty()
-  expect Log.lines == ["sharecode: this build has no skill called \"{name}\""]
 }
