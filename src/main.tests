@@ -36,18 +36,22 @@ pub fn run_in_season_4(code: Str, options: [Text] = []) -> u8 {
   0
 }
 
+// Returns the build in the new code that was printed, and expects the report to be true of it.
+fn read_back(original: Build, is_restored: Bool) -> Build {
+  printed = Stdout.out.utf8_lossy()
+  (_, some(new_code)) = printed.trim_end().cut_text("New code: ") else panic("no new code")
+  in_new_code = codes.decode(released, new_code)
+  expect_true_report(printed, original, in_new_code, new_code, is_restored)
+  in_new_code
+}
+
 test "any code's report shows the build that's in the new code" (seed: u64) {
   var rng = random.new(seed)
   for tree in released {
     original = random_build(tree, edit rng)
     Stdout.out.clear()
     expect run_on(codes.encode(original)) == 0 and Log.lines.is_empty()
-
-    printed = Stdout.out.utf8_lossy()
-    (_, some(new_code)) = printed.trim_end().cut_text("New code: ") else panic("no new code")
-    in_new_code = codes.decode(released, new_code)
-    expect in_new_code == carry(original, released[released.size - 1])
-    expect_true_report(printed, original, in_new_code, new_code)
+    expect read_back(original, is_restored: false) == carry(original, released[released.size - 1])
   }
 }
 
@@ -79,11 +83,7 @@ test "any code is restored as its options ask, and the report shows the new code
     }
 
     expect exit_code == 0
-    printed = Stdout.out.utf8_lossy()
-    (_, some(new_code)) = printed.trim_end().cut_text("New code: ") else panic("no new code")
-    in_new_code = codes.decode(released, new_code)
-    expect by_hand.ranks_in(current, in_new_code) == expected
-    expect_true_report(printed, original, in_new_code, new_code, is_restored: true)
+    expect by_hand.ranks_in(current, read_back(original, is_restored: true)) == expected
   }
 }
 
