@@ -14,6 +14,10 @@ const doubtful_gap =
   "sharecode: a space or a dash may be a typo, so check for a missing character, "
     + "and give the code without spaces or dashes"
 
+fn expect_doubtful_gap(code: Str, options: [Text]) {
+  expect run_on(code, options) == 1 and Stdout.out.is_empty() and Log.lines == [doubtful_gap]
+}
+
 // Tries each of a code's characters in place of each space and dash.
 fn could_be_a_longer_code(pasted: Str) -> Bool {
   for at, gap in pasted.bytes {
@@ -42,8 +46,10 @@ test "a pasted code gets the plain one's report, unless a season after 4 makes a
   )
 
   expect accept(first_four_seasons, pasted) == code
-  if could_be_a_longer_code(pasted) {
-    expect released.size > 4 and run_on(pasted, options) == 1 and Log.lines == [doubtful_gap]
+  is_doubtful = could_be_a_longer_code(pasted)
+  expect released.size > 4 or not is_doubtful
+  if is_doubtful {
+    expect_doubtful_gap(pasted, options)
   } else {
     expect report_for(pasted, options) == report_for(code, options)
   }
@@ -58,7 +64,7 @@ test "any code gets the same report however it's pasted, unless a gap could be a
 
   // After `--`, a code that starts with a dash isn't taken for an option.
   if could_be_a_longer_code(pasted) {
-    expect run_on("--", [pasted]) == 1 and Stdout.out.is_empty() and Log.lines == [doubtful_gap]
+    expect_doubtful_gap("--", [pasted])
   } else {
     expect report_for("--", [pasted]) == report_for(code)
     expect report_for("--restore", ["--", pasted]) == report_for(code, ["--restore"])
@@ -69,8 +75,7 @@ test "any code gets the same report however it's pasted, unless a gap could be a
 test "a space or a dash that could stand for a character is refused, before any name is looked up" {
   code =
     each("5HM-4YR", "5HM 4YR", " 5hm 4yr", "5hm - 4yr", "5hm-4yr", "-5hm4yr-", "467 ", " 5h-m4yr")
-  expect run_on(code, each([], ["--keep", "Nothing"])) == 1
-  expect Stdout.out.is_empty() and Log.lines == [doubtful_gap]
+  expect_doubtful_gap(code, each([], ["--keep", "Nothing"]))
   expect OldModule.decode never called
 }
 
