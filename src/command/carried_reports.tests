@@ -112,3 +112,61 @@ test "spaces and dashes that can't stand for a character are skipped" {
 
     """
 }
+
+test "a code from the current season has no changes" {
+  expect run_in_season_4("8B9PNAXWJ") == 0
+  expect Stdout.out == """
+    From season 4, The Long Night
+    Into season 4, The Long Night
+
+    Surviving skills:
+      Focus           rank 5 of 5  5 points
+      Luck            rank 3 of 3  3 points
+      Starfall        rank 1 of 1  5 points
+      Tracking        rank 3 of 5  3 points
+      Beast Lore      rank 1 of 3  1 point
+      Wolf Companion  rank 2 of 3  4 points
+
+    Changes: none
+
+    Originally spent: 21 points
+    Now spent: 21 points
+    Refunded: 0 points
+
+    New code: 8B9PNAXWJ
+
+    """
+}
+
+test "a skill that's held back by its cap and by the points is told of both" {
+  expect run_in_season_4("GK2SG4HM") == 0
+  expect Stdout.out == """
+    From season 1, First Light
+    Into season 4, The Long Night
+
+    Surviving skills:
+      Focus     rank 1 of 5  1 point
+      Luck      rank 3 of 3  3 points
+      Kindle    rank 2 of 5  2 points
+      Fireball  rank 4 of 5  12 points
+      Haggling  rank 2 of 3  2 points
+
+    Changes:
+      Luck: down from rank 4 to 3, 1 point back
+        It now stops at rank 3.
+      Spark: still rank 2
+        It's now called Kindle.
+      Fireball: still rank 4, for 4 points more
+        A rank now costs 3 points instead of 2.
+      Haggling: down from rank 5 to 2, 3 points back
+        It now stops at rank 3.
+        The build's points ran out, at this season's costs.
+
+    Originally spent: 20 points
+    Now spent: 20 points
+    Refunded: 0 points
+
+    New code: SBRDYAR8
+
+    """
+}

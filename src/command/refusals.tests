@@ -18,6 +18,7 @@ test "a bad code is refused, with the reason" {
     ("267S", "no code starts with 2"),
     (" 2-67s", "no code starts with 2"),
     ("3222222222222222222222222222222N", "the code has more choices than season 1's tree offers"),
+    ("54ABCT2YSGYXDSU6S88Z35Q", "the code has more choices than season 1's tree offers"),
   )
 
   expect run_on(code) == 1
@@ -26,9 +27,10 @@ test "a bad code is refused, with the reason" {
 
 test "a code from a later season is refused" {
   last = released.size
-  expect run_on(empty_code(last + 1)) == 1 and Stdout.out.is_empty()
+  (code, season) = each((empty_code(last + 1), last + 1), ("43G", 63))
+  expect run_on(code) == 1 and Stdout.out.is_empty()
   expect Log.lines
-    == ["sharecode: the code is for season {last + 1}, but only seasons 1 to {last} are known"]
+    == ["sharecode: the code is for season {season}, but only seasons 1 to {last} are known"]
 }
 
 test "a bad code is refused first, then a wrong name, and then a skill that can't be kept" {
@@ -41,6 +43,11 @@ test "a bad code is refused first, then a wrong name, and then a skill that can'
 
   expect run_on(code, ["--keep", first, "--keep", second]) == exit_code
   expect Stdout.out.is_empty() and Log.lines == ["sharecode: {message}"]
+}
+
+test "a skill that's gone from the tree can't be kept" {
+  expect run_in_season_4("5HM4YR", ["--keep", "parry"]) == 5 and Stdout.out.is_empty()
+  expect Log.lines == [`sharecode: can't keep "parry", since it's no longer in the tree`]
 }
 
 test "a skill can't be kept beside one that needs its rival" {

@@ -200,3 +200,52 @@ test "winning back a rank takes all the prerequisites that it lacks" {
 
     """
 }
+
+test "an empty build has nothing to list or to buy" {
+  expect run_in_season_4("3N", ["--restore"]) == 0
+  expect Stdout.out == """
+    From season 1, First Light
+    Into season 4, The Long Night
+
+    Surviving skills: none
+
+    Changes: none
+
+    Bought: none
+
+    Originally spent: 0 points
+    Now spent: 0 points
+    Refunded: 0 points
+
+    New code: 6C
+
+    """
+}
+
+test "a code that starts with a dash can follow --" {
+  expect run_in_season_4("--restore", ["--", "-5hmg4yr-"]) == 0
+  expect Stdout.out == """
+    From season 3, Age of Embers
+    Into season 4, The Long Night
+
+    Surviving skills:
+      Focus      rank 4 of 5  4 points
+      Agility    rank 4 of 5  4 points
+      Swordplay  rank 3 of 5  3 points
+      Cleave     rank 1 of 3  1 point
+      Kindle     rank 2 of 5  2 points
+      Fireball   rank 2 of 5  6 points
+      Frostbite  rank 1 of 5  1 point
+
+    Changes: none
+
+    Bought: none
+
+    Originally spent: 21 points
+    Now spent: 21 points
+    Refunded: 0 points
+
+    New code: G2CRTZ4
+
+    """
+}
