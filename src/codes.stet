@@ -3,7 +3,7 @@
 // skill's radix is the number of ranks that the earlier choices leave open.
 import big { Nat }
 import ./build { Build }
-import ./digits { checksum, is_in_alphabet, spelled, swapped, take_digit, with_digit }
+import ./digits { checksum, is_in_alphabet, spelled, take_digit, with_digit }
 import ./seasons { Seasons }
 import ./tree { Rank, Tree, season_slots }
 
@@ -86,29 +86,6 @@ pub fn is_valid(seasons: Seasons, code: Str) -> Bool {
 pub proof fn a_code_reads_back(seasons: Seasons, code: Str) {
   claim if decode(seasons, code) returns build {
     if encode(build) returns text { text == code }
-  }
-}
-
-// **A valid code with one character replaced, or two neighbors swapped, is never accepted.**
-pub proof fn a_mistyped_code_is_refused(
-  seasons: Seasons,
-  good: Str,
-  mistyped: Str,
-  at: Int,
-  typo: u8,
-) {
-  require 0 <= at < good.size
-  require mistyped == good.bytes.with_item_at(at, typo)
-    or (at > 0 and mistyped == swapped(good, at))
-  claim if decode(seasons, good) returns _ {
-    if decode(seasons, mistyped) returns _ { mistyped == good }
-  }
-
-  if mistyped == good or not is_in_alphabet(good) or not is_in_alphabet(mistyped) { return }
-  if mistyped == good.bytes.with_item_at(at, typo) {
-    digits.one_typo_changes_the_checksum(good, at, typo)
-  } else {
-    digits.a_swap_changes_the_checksum(good, at)
   }
 }
 

@@ -135,16 +135,8 @@ proof fn numerals_differ(a: Int, b: Int) {
   if a > 0 and b > 0 { numerals_differ(a / base, b / base) }
 }
 
-// **Replacing one character never gives another code.**
-pub proof fn one_typo_is_refused(good: Str, mistyped: Str, at: Int, typo: u8) {
-  require 0 <= at < good.size, typo != good[at], mistyped == good.bytes.with_item_at(at, typo)
-  claim if read(good) succeeds { read(mistyped) fails }
-
-  if is_in_alphabet(good) and is_in_alphabet([typo]) {
-    one_typo_changes_the_checksum(good, at, typo)
-  }
-}
-
+// This and `a_swap_changes_the_checksum` are lemmas for the rule about typos, which is
+// `a_typo_never_gives_another_code` in pasted.stet.
 pub proof fn one_typo_changes_the_checksum(text: [u8], at: Int, typo: u8) {
   require is_in_alphabet(text), is_in_alphabet([typo]), 0 <= at < text.size, typo != text[at]
   claim checksum(text.with_item_at(at, typo)) != checksum(text)

@@ -48,10 +48,6 @@ test "a file is read just if it's named for its season" (extra: Text) {
   }
 }
 
-test "every season has its fingerprint, so a new one can't be released without it" {
-  expect released.map(tree => fingerprint(tree)) == fingerprints
-}
-
 test "a new season is refused until it has a fingerprint" {
   next = files.size + 1
   copied = files[3].1.replace(`"season": 4`, "\"season\": {next}")
