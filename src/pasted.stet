@@ -1,6 +1,8 @@
 // Codes as they're pasted from chat: in any case, and with spaces and dashes anywhere.
+part proofs/pasted
+
 import ./codes { decode, is_code, is_valid }
-import ./digits { alphabet, is_in_alphabet, swapped }
+import ./digits { alphabet, checksum, is_in_alphabet, swapped }
 import ./seasons { Seasons }
 
 // The text is a valid code, but a space or a dash in it could be a typo for a longer one.
@@ -68,28 +70,6 @@ fn can_fill_gap(seasons: Seasons, pasted: Str, at: Size) -> Bool {
   false
 }
 
-proof fn neighboring_gaps_are_alike(seasons: Seasons, text: [u8], at: Int) {
-  require 0 < at < text.size, is_skipped(text[at - 1]), is_skipped(text[at])
-  claim is_doubtful_gap(seasons, text, at) == is_doubtful_gap(seasons, text, at - 1)
-
-  prove every character in alphabet.bytes {
-    plain(text.with_item_at(at, character)) == plain(text.with_item_at(at - 1, character))
-  } by {
-    plain_in_parts(
-      text.with_item_at(at, character),
-      text[..at - 1],
-      [text[at - 1], character],
-      text[at + 1..],
-    )
-    plain_in_parts(
-      text.with_item_at(at - 1, character),
-      text[..at - 1],
-      [character, text[at]],
-      text[at + 1..],
-    )
-  }
-}
-
 // Every character but a space or a dash stays, so the decoder can refuse what isn't a code's.
 pub fn tidy(pasted: Str) -> Text {
   claim result == plain(pasted)
@@ -111,26 +91,6 @@ pub fn tidy(pasted: Str) -> Text {
   pasted.replace(" ", "").replace("-", "").upper_ascii()
 }
 
-proof fn skips_in_two_passes(text: [u8]) {
-  claim text.filter(character => character != ' ').filter(character => character != '-')
-    == text.filter(character => not is_skipped(character))
-
-  if text.size > 0 { skips_in_two_passes(text[..text.size - 1]) }
-}
-
-proof fn replacing_skips(text: [u8], skipped: u8) {
-  claim text.replace([skipped], []) == text.filter(character => character != skipped)
-
-  at = text.find_bytes([skipped]) else {
-    prove every i in 0..text.size { text[i..i + 1] != [skipped] }
-    filter_all(text, character => character != skipped)
-    return
-  }
-
-  filter_all(text[..at], character => character != skipped)
-  replacing_skips(text[at + 1..], skipped)
-}
-
 // **One character replaced, or two neighbors swapped, never turns an accepted code into another,**
 // even if either character is a space or a dash.
 pub proof fn a_typo_never_gives_another_code(
@@ -150,58 +110,13 @@ pub proof fn a_typo_never_gives_another_code(
   if not is_in_alphabet(plain(good)) or not is_in_alphabet(plain(mistyped)) { return }
   if not is_code(seasons, plain(good)) or not is_code(seasons, plain(mistyped)) { return }
 
-  // If one text has a gap where the other has a character, the one that has the gap is refused.
-  if mistyped == good.bytes.with_item_at(at, typo) and is_skipped(typo) != is_skipped(good[at]) {
-    if is_skipped(typo) {
-      a_gap_for_a_character_is_doubtful(seasons, good, mistyped, at)
-    } else {
-      a_gap_for_a_character_is_doubtful(seasons, mistyped, good, at)
-    }
-
-    return
-  }
-
-  // Any other typo either leaves the plain code alone, or is the same kind of typo there.
-  after = good.bytes[at + 1..]
-  if mistyped == good.bytes.with_item_at(at, typo) {
-    before = good.bytes[..at]
-    plain_in_parts(good, before, [good[at]], after)
-    plain_in_parts(mistyped, before, [typo], after)
-    if plain(mistyped) == plain(good) { return }
-    prove plain(mistyped) == plain(good).with_item_at(plain(before).size, capital(typo))
-    digits.one_typo_changes_the_checksum(plain(good), plain(before).size, capital(typo))
+  if mistyped != good.bytes.with_item_at(at, typo) {
+    a_swap_is_noticed(good, mistyped, at)
+  } else if is_skipped(typo) == is_skipped(good[at]) {
+    a_replacement_is_noticed(good, mistyped, at, typo)
+  } else if is_skipped(typo) {
+    a_gap_for_a_character_is_doubtful(seasons, good, mistyped, at)
   } else {
-    before = good.bytes[..at - 1]
-    plain_in_parts(good, before, [good[at - 1], good[at]], after)
-    plain_in_parts(mistyped, before, [good[at], good[at - 1]], after)
-    if plain(mistyped) == plain(good) { return }
-    prove plain(mistyped) == swapped(plain(good), plain(before).size + 1)
-    digits.a_swap_changes_the_checksum(plain(good), plain(before).size + 1)
+    a_gap_for_a_character_is_doubtful(seasons, mistyped, good, at)
   }
-}
-
-proof fn plain_in_parts(text: [u8], before: [u8], middle: [u8], after: [u8]) {
-  require text == before + middle + after
-  claim plain(text) == plain(before) + plain(middle) + plain(after)
-}
-
-proof fn plain_with_item_at(text: [u8], at: Int, character: u8) {
-  require 0 <= at < text.size
-  claim plain(text.with_item_at(at, character))
-    == plain(text[..at]) + plain([character]) + plain(text[at + 1..])
-}
-
-// A valid code is refused once a space or a dash takes the place of one of its characters.
-proof fn a_gap_for_a_character_is_doubtful(seasons: Seasons, whole: [u8], gapped: [u8], at: Int) {
-  require 0 <= at < min(whole.size, gapped.size), whole == gapped.with_item_at(at, whole[at])
-  require is_skipped(gapped[at]), not is_skipped(whole[at])
-  require is_code(seasons, plain(whole)), is_in_alphabet(plain(whole))
-  claim is_doubtful_gap(seasons, gapped, at)
-
-  character = capital(whole[at])
-  plain_with_item_at(gapped, at, whole[at])
-  plain_with_item_at(gapped, at, character)
-  prove plain(whole)[plain(gapped[..at]).size] == character
-  prove alphabet.bytes.has(character)
-  prove plain(gapped.with_item_at(at, character)) == plain(whole)
 }
