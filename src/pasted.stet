@@ -1,27 +1,28 @@
-// Codes as they're pasted from chat: in any case, and with spaces and dashes anywhere.
+// Codes as they're pasted from chat: in any case, and with gaps anywhere. A gap is a space or a
+// dash.
 part proofs/pasted
 
 import ./codes { decode, is_code, is_valid }
 import ./digits { alphabet, checksum, is_in_alphabet, swapped }
 import ./seasons { Seasons }
 
-// The text is a valid code, but a space or a dash in it could be a typo for a longer one.
+// The text is a valid code, but a gap in it could be a typo for a longer one.
 pub type DoubtfulGap {}
 
-spec fn is_skipped(character: u8) -> Bool { character == ' ' or character == '-' }
+spec fn is_gap(character: u8) -> Bool { character == ' ' or character == '-' }
 
 spec fn capital(character: u8) -> u8 {
   if 'a' <= character <= 'z' { character - 'a' + 'A' } else { character }
 }
 
-// The text in capitals, without its spaces and dashes.
+// The text in capitals, without its gaps.
 pub spec fn plain(text: [u8]) -> [u8] {
-  text.filter(character => not is_skipped(character)).map(character => capital(character))
+  text.filter(character => not is_gap(character)).map(character => capital(character))
 }
 
-// Whether there's a space or a dash here, and a code's character in its place gives a valid code.
+// Whether there's a gap here, and a code's character in its place gives a valid code.
 spec fn is_doubtful_gap(seasons: Seasons, text: [u8], at: Int) -> Bool {
-  0 <= at < text.size and is_skipped(text[at]) and any character in alphabet.bytes {
+  0 <= at < text.size and is_gap(text[at]) and any character in alphabet.bytes {
     is_code(seasons, plain(text.with_item_at(at, character)))
   }
 }
@@ -37,12 +38,15 @@ pub fn accept(seasons: Seasons, pasted: Str) -> Text {
   claim if fails DoubtfulGap(_) { is_code(seasons, plain(pasted)) }
 
   code = tidy(pasted)
-  _ = decode(seasons, code)
-  for at, character in pasted.bytes {
-    if character is not (' ' | '-') { continue }
 
-    // A run of spaces and dashes can be very long, and trying its first covers them all.
-    if at > 0 and pasted[at - 1] is ' ' | '-' {
+  // Only the failure is wanted here, since it tells the player why the text isn't a code. `run`
+  // decodes the build again, so that its claims hold for any code that it's given.
+  _ = decode(seasons, code)
+  for at in 0..pasted.size {
+    if not has_gap_at(pasted, at) { continue }
+
+    // A run of gaps can be very long, and trying its first covers them all.
+    if at > 0 and has_gap_at(pasted, at - 1) {
       proof neighboring_gaps_are_alike(seasons, pasted, at)
       continue
     }
@@ -53,8 +57,15 @@ pub fn accept(seasons: Seasons, pasted: Str) -> Text {
   code
 }
 
+fn has_gap_at(pasted: Str, at: Size) -> Bool {
+  proved require at < pasted.size
+  claim result == is_gap(pasted[at])
+
+  pasted[at] is ' ' | '-'
+}
+
 fn can_fill_gap(seasons: Seasons, pasted: Str, at: Size) -> Bool {
-  proved require at < pasted.size and is_skipped(pasted[at])
+  proved require at < pasted.size and is_gap(pasted[at])
   claim result == is_doubtful_gap(seasons, pasted, at)
 
   (before, after) = (tidy(pasted[..at]), tidy(pasted[at + 1..]))
@@ -70,11 +81,11 @@ fn can_fill_gap(seasons: Seasons, pasted: Str, at: Size) -> Bool {
   false
 }
 
-// Every character but a space or a dash stays, so the decoder can refuse what isn't a code's.
+// Every character but a gap stays, so the decoder can refuse what isn't a code's.
 pub fn tidy(pasted: Str) -> Text {
   claim result == plain(pasted)
 
-  // **A code that was accepted as it stood is left as it is.**
+  // **A code that's already plain is left as it is.**
   claim if is_in_alphabet(pasted) { result == pasted }
 
   // **Nothing else can pass for a code's character.**
@@ -85,9 +96,9 @@ pub fn tidy(pasted: Str) -> Text {
     }
   }
 
-  proof replacing_skips(pasted, ' ')
-  proof replacing_skips(pasted.bytes.replace(" ", ""), '-')
-  proof skips_in_two_passes(pasted)
+  proof replacing_removes(pasted, ' ')
+  proof replacing_removes(pasted.bytes.replace(" ", ""), '-')
+  proof gaps_go_in_two_passes(pasted)
   pasted.replace(" ", "").replace("-", "").upper_ascii()
 }
 
@@ -112,9 +123,9 @@ pub proof fn a_typo_never_gives_another_code(
 
   if mistyped != good.bytes.with_item_at(at, typo) {
     a_swap_is_noticed(good, mistyped, at)
-  } else if is_skipped(typo) == is_skipped(good[at]) {
+  } else if is_gap(typo) == is_gap(good[at]) {
     a_replacement_is_noticed(good, mistyped, at, typo)
-  } else if is_skipped(typo) {
+  } else if is_gap(typo) {
     a_gap_for_a_character_is_doubtful(seasons, good, mistyped, at)
   } else {
     a_gap_for_a_character_is_doubtful(seasons, mistyped, good, at)

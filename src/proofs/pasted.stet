@@ -13,7 +13,7 @@ proof fn plain_with_item_at(text: [u8], at: Int, character: u8) {
 }
 
 proof fn neighboring_gaps_are_alike(seasons: Seasons, text: [u8], at: Int) {
-  require 0 < at < text.size, is_skipped(text[at - 1]), is_skipped(text[at])
+  require 0 < at < text.size, is_gap(text[at - 1]), is_gap(text[at])
   claim is_doubtful_gap(seasons, text, at) == is_doubtful_gap(seasons, text, at - 1)
 
   prove every character in alphabet.bytes {
@@ -34,30 +34,30 @@ proof fn neighboring_gaps_are_alike(seasons: Seasons, text: [u8], at: Int) {
   }
 }
 
-proof fn skips_in_two_passes(text: [u8]) {
+proof fn gaps_go_in_two_passes(text: [u8]) {
   claim text.filter(character => character != ' ').filter(character => character != '-')
-    == text.filter(character => not is_skipped(character))
+    == text.filter(character => not is_gap(character))
 
-  if text.size > 0 { skips_in_two_passes(text[..text.size - 1]) }
+  if text.size > 0 { gaps_go_in_two_passes(text[..text.size - 1]) }
 }
 
-proof fn replacing_skips(text: [u8], skipped: u8) {
-  claim text.replace([skipped], []) == text.filter(character => character != skipped)
+proof fn replacing_removes(text: [u8], gap: u8) {
+  claim text.replace([gap], []) == text.filter(character => character != gap)
 
-  at = text.find_bytes([skipped]) else {
-    prove every i in 0..text.size { text[i..i + 1] != [skipped] }
-    filter_all(text, character => character != skipped)
+  at = text.find_bytes([gap]) else {
+    prove every i in 0..text.size { text[i..i + 1] != [gap] }
+    filter_all(text, character => character != gap)
     return
   }
 
-  filter_all(text[..at], character => character != skipped)
-  replacing_skips(text[at + 1..], skipped)
+  filter_all(text[..at], character => character != gap)
+  replacing_removes(text[at + 1..], gap)
 }
 
-// A valid code is refused once a space or a dash takes the place of one of its characters.
+// A valid code is refused once a gap takes the place of one of its characters.
 proof fn a_gap_for_a_character_is_doubtful(seasons: Seasons, whole: [u8], gapped: [u8], at: Int) {
   require 0 <= at < min(whole.size, gapped.size), whole == gapped.with_item_at(at, whole[at])
-  require is_skipped(gapped[at]), not is_skipped(whole[at])
+  require is_gap(gapped[at]), not is_gap(whole[at])
   require is_code(seasons, plain(whole)), is_in_alphabet(plain(whole))
   claim is_doubtful_gap(seasons, gapped, at)
 
@@ -73,7 +73,7 @@ proof fn a_gap_for_a_character_is_doubtful(seasons: Seasons, whole: [u8], gapped
 // replaces one character there too.
 proof fn a_replacement_is_noticed(good: [u8], mistyped: [u8], at: Int, typo: u8) {
   require 0 <= at < good.size, mistyped == good.with_item_at(at, typo)
-  require is_skipped(typo) == is_skipped(good[at])
+  require is_gap(typo) == is_gap(good[at])
   require is_in_alphabet(plain(good)), is_in_alphabet(plain(mistyped))
   claim plain(mistyped) == plain(good) or checksum(plain(mistyped)) != checksum(plain(good))
 
