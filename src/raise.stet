@@ -42,7 +42,7 @@ pub fn raise(build: Build, at: Size, wanted: Rank, points: Points) -> Build {
     invariant only_lifts_what_is_needed(raised.ranks, build, at)
 
     ranks = with_next_rank(raised, at) else break
-    if build.tree.cost_of(ranks) > points { break }
+    if build.tree.spent(ranks) > points { break }
     raised = Build(build.tree, ranks)
   }
 
@@ -56,7 +56,7 @@ pub fn cost_of_next_rank(build: Build, at: Size) -> Int? {
   claim is_cheapest_raise(result, build, at)
 
   ranks = try with_next_rank(build, at)
-  build.tree.cost_of(ranks) - build.spent()
+  build.tree.spent(ranks) - build.spent()
 }
 
 // Returns the build's ranks with one more of this skill, and all that it lacks, whatever they cost.

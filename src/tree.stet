@@ -92,18 +92,9 @@ pub spec fn Skill.is_open(self, earlier: [Rank]) -> Bool {
   } and every rival in @rivals { rival < earlier.size and earlier[rival] == 0 }
 }
 
-pub fn Tree.spent(self, ranks: [Rank]) -> Points {
-  proved require @allows(ranks)
-  claim result == @price(ranks)
-
-  var total = 0
-  for at, rank in ranks { total += rank * @skills[at].cost }
-  total
-}
-
-// Like `spent`, for ranks that may be far over the budget.
-pub fn Tree.cost_of(self, ranks: [Rank]) -> Int {
-  proved require ranks.size == @skills.size
+// The ranks needn't be allowed, so this may be far over the budget.
+pub fn Tree.spent(self, ranks: [Rank]) -> Int {
+  proved require ranks.size <= @skills.size
   claim result == @price(ranks)
 
   var total = 0

@@ -26,3 +26,4 @@ test "earlier choices decide how high a skill can go" {
 }
 
 expect sample.spent([2, 3]) == 8
+expect sample.spent([5, 3, 4]) == 23  // These ranks are over the budget.
