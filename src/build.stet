@@ -11,7 +11,7 @@ pub fn Build.new(take tree: Tree, take ranks: List<Rank>) -> Build {
   Build { tree, ranks }
 }
 
-pub spec fn Build.price(self) -> Int { @tree.price(@ranks) }
+pub spec fn Build.spending(self) -> Int { @tree.spending(@ranks) }
 pub fn Build.spent(self) -> Points { @tree.spent(@ranks) }
 
 // This is 0 for a skill that the tree doesn't have.

@@ -9,7 +9,7 @@ pub data NotKept { turn: Int }
 // `keep` has the ids of some of the original skills.
 pub fn restored(original: Build, tree: Tree, keep: [Text]) -> List<Int> {
   had = ranks_in(tree, original)
-  spending = cost(original.tree, ranks_in(original.tree, original))
+  spending = spent(original.tree, ranks_in(original.tree, original))
   var ranks = List.filled(tree.skills.size, 0)
   for turn, id in keep {
     at = tree.skills.find_where(skill => skill.id == id) else fail NotKept { turn }
@@ -30,7 +30,7 @@ pub fn restored(original: Build, tree: Tree, keep: [Text]) -> List<Int> {
 fn raised(tree: Tree, ranks: [Int], at: Int, had: Int, spending: Int) -> List<Int> {
   for rank in reverse 0..had + 1 {
     tried = lifted(tree, ranks, at, rank)
-    if obeys(tree, tried) and cost(tree, tried) <= tree.budget and cost(tree, tried) <= spending {
+    if obeys(tree, tried) and spent(tree, tried) <= tree.budget and spent(tree, tried) <= spending {
       return tried
     }
   }
@@ -61,7 +61,7 @@ pub fn obeys(tree: Tree, ranks: [Int]) -> Bool {
   true
 }
 
-pub fn cost(tree: Tree, ranks: [Int]) -> Int {
+pub fn spent(tree: Tree, ranks: [Int]) -> Int {
   var total = 0
   for at, skill in tree.skills { total += ranks[at] * skill.cost }
   total

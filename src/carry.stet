@@ -15,13 +15,13 @@ pub fn carry(original: Build, tree: Tree) -> Build {
   }
 
   // Nobody gains a point or a rank.
-  claim result.price() <= original.price()
+  claim result.spending() <= original.spending()
   claim every at, skill in tree.skills { result.ranks[at] <= original.rank_of(skill.id) }
 
   // A rank is only lost if it can't be kept beside the skills before it.
   claim every at, skill in tree.skills {
     if result.ranks[at] < original.rank_of(skill.id) {
-      result.ranks[at] == tree.ceiling(result.ranks[..at], min(original.price(), tree.budget))
+      result.ranks[at] == tree.ceiling(result.ranks[..at], min(original.spending(), tree.budget))
     }
   }
 
@@ -29,7 +29,7 @@ pub fn carry(original: Build, tree: Tree) -> Build {
   claim every at, skill in tree.skills {
     if result.ranks[at] < original.rank_of(skill.id)
         and skill.allows(result.ranks[at] + 1, result.ranks[..at]) {
-      result.price() + skill.cost > min(original.price(), tree.budget)
+      result.spending() + skill.cost > min(original.spending(), tree.budget)
     }
   }
 
@@ -40,7 +40,7 @@ pub fn carry(original: Build, tree: Tree) -> Build {
   points = min(original.spent(), tree.budget)
   var ranks = List<Rank>()
   for at, skill in tree.skills {
-    invariant ranks.size == at and tree.allows(ranks) and tree.price(ranks) <= points
+    invariant ranks.size == at and tree.allows(ranks) and tree.spending(ranks) <= points
     invariant every done in 0..at {
       ranks[done]
         == min(original.rank_of(tree.skills[done].id), tree.ceiling(ranks[..done], points))

@@ -2,7 +2,7 @@
 import ./build { Build }
 import ./carry { carry }
 import ./purchases { Purchase, points_bought, purchases }
-import ./raise { cost_of_next_rank, is_cheapest_raise }
+import ./raise { price_of_next_rank, is_lowest_price }
 import ./restore { restore }
 import ./tree { Cost, Rank, Skill, Tree }
 
@@ -22,7 +22,7 @@ pub fn Plan.apply(self, original: Build, tree: Tree) -> Build {
       if result.ranks[at] < original.rank_of(skill.id)
           and skill.allows(result.ranks[at] + 1, result.ranks[..at])
           and later_rivals(result, at, self).is_empty() {
-        result.price() + skill.cost > min(original.price(), tree.budget)
+        result.spending() + skill.cost > min(original.spending(), tree.budget)
       }
     }
   }
@@ -51,7 +51,7 @@ pub data Outcome {
   kept: Rank,      // Any ranks above `had` are a purchase, and aren't counted here.
   refund: Refund,  // This is negative if what's kept has become dearer.
   obstacles: List<Obstacle>,
-  to_win_back: Int?,  // The points that rank 1 would take, with the prerequisites that it lacks.
+  price: Int?,  // What winning back rank 1 would take, with the prerequisites that it lacks.
 }
 
 // Whether this keeps the skill at a position of the carried build from the rank that it `had`.
@@ -92,13 +92,13 @@ pub spec fn Outcome.has_its_reasons(self, carried: Build, plan: Plan) -> Bool {
 
 // Only a restored build's lost skills are priced, and only those that lack a prerequisite.
 pub spec fn Outcome.has_its_price(self, carried: Build, plan: Plan) -> Bool {
-  at = carried.tree.position_of(@before.id) else return @to_win_back is none
+  at = carried.tree.position_of(@before.id) else return @price is none
   lacks_one = any needed in carried.tree.skills[at].prerequisites {
     carried.ranks[needed.skill] < needed.rank
   }
 
-  if plan is :carry or @kept >= @had or not lacks_one { return @to_win_back is none }
-  is_cheapest_raise(@to_win_back, carried, at)
+  if plan is :carry or @kept >= @had or not lacks_one { return @price is none }
+  is_lowest_price(@price, carried, at)
 }
 
 // There's an outcome for each skill of the original tree, in its order.
@@ -110,7 +110,7 @@ pub type Migration {
   pub readonly bought: List<Purchase>,
 }
   // **Spent plus refunded points equal the original spending,** and the player never owes any.
-  claim @carried.price() + net_refund(@outcomes, @bought) == @original.price()
+  claim @carried.spending() + net_refund(@outcomes, @bought) == @original.spending()
   claim net_refund(@outcomes, @bought) >= 0
 
   // Each of the player's skills has its outcome.
@@ -137,14 +137,14 @@ pub type Migration {
       and outcome.has_its_reasons(@carried, @plan)
   }
 
-  // The cost of winning a rank back is the least that would do it, and is given if any would.
+  // The price of winning a rank back is the least that would do it, and is given if any would.
   claim every outcome in @outcomes { outcome.has_its_price(@carried, @plan) }
 
   // The points are only blamed if those that are left can't buy one more rank.
   claim every outcome in @outcomes {
     if outcome.obstacles.has(:out_of_points) {
       outcome.after is some(skill)
-        and @carried.price() + skill.cost > min(@original.price(), @carried.tree.budget)
+        and @carried.spending() + skill.cost > min(@original.spending(), @carried.tree.budget)
     }
   }
 
@@ -166,7 +166,7 @@ pub fn Migration.new(original: Build, tree: Tree, plan: Plan = :carry) -> Migrat
   for at, skill in original.tree.skills {
     invariant outcomes.size == at
     invariant outcomes.sum(outcome => outcome.refund)
-      == original.tree.price(original.ranks[..at])
+      == original.tree.spending(original.ranks[..at])
         - points_kept(original, carried, original.tree.skills[..at])
 
     proof one_more_skill(original, carried, original.tree.skills[..at], skill)
@@ -178,7 +178,7 @@ pub fn Migration.new(original: Build, tree: Tree, plan: Plan = :carry) -> Migrat
 }
 
 pub fn Migration.refunded(self) -> Int {
-  claim result >= 0 and @carried.price() + result == @original.price()
+  claim result >= 0 and @carried.spending() + result == @original.spending()
   claim result == net_refund(@outcomes, @bought)
 
   @original.spent() - @carried.spent()
@@ -203,7 +203,7 @@ fn outcome_of(before: Skill, had: Rank, carried: Build, plan: Plan) -> Outcome {
     kept: 0,
     refund: paid,
     obstacles: if had > 0 { [:removed] } else { [] },
-    to_win_back: none,
+    price: none,
   }
 
   after = carried.tree.skills[at]
@@ -216,7 +216,7 @@ fn outcome_of(before: Skill, had: Rank, carried: Build, plan: Plan) -> Outcome {
     kept,
     refund: paid - kept * after.cost,
     obstacles: if kept < had { obstacles(carried, at, had, plan) } else { [] },
-    to_win_back: if is_priced { cost_of_next_rank(carried, at) } else { none },
+    price: if is_priced { price_of_next_rank(carried, at) } else { none },
   }
 }
 
@@ -312,6 +312,6 @@ proof fn one_more_skill(original: Build, build: Build, skills: [Skill], next: Sk
 }
 
 proof fn every_rank_is_kept_or_bought(original: Build, build: Build) {
-  claim build.price()
+  claim build.spending()
     == points_kept(original, build, original.tree.skills) + points_bought(original, build)
 }

@@ -36,7 +36,7 @@ pub fn expect_true_report(
   // The numbers on the page add up.
   spent = rows.sum(row => row.points)
   refunded = entries.sum(entry => entry.refund) - bought.sum(line => line.points)
-  expect spent + refunded == price_of(original) and refunded >= 0
+  expect spent + refunded == spending_of(original) and refunded >= 0
   expect totals.lines() == [
     "Originally spent: {points(spent + refunded)}",
     "Now spent: {points(spent)}",
@@ -116,7 +116,7 @@ fn points(count: Int) -> Text {
   if count == 1 { "1 point" } else { "{count.with_commas()} points" }
 }
 
-fn price_of(build: Build) -> Int { rows_of(build).sum(row => row.points) }
+fn spending_of(build: Build) -> Int { rows_of(build).sum(row => row.points) }
 
 fn rows_of(build: Build) -> List<Row> {
   var rows = List<Row>()
@@ -200,17 +200,17 @@ fn reasons(carried: Build, at: Int, had: Int, is_restored: Bool) -> List<Text> {
   if is_restored and notes.any(note => note.starts_with("It needs ")) {
     won = lifted(carried.tree, ranks_in(carried.tree, carried), at, 1)
     if obeys(carried.tree, won) {
-      notes.append(quote(carried, by_hand.cost(carried.tree, won)))
+      notes.append(quote(carried, by_hand.spent(carried.tree, won)))
     }
   }
 
   notes
 }
 
-// What a player is told about winning back a rank, if the whole build would then cost `total`.
+// What a player is told about winning back a rank, if the whole build would then spend `total`.
 fn quote(carried: Build, total: Int) -> List<Text> {
   budget = carried.tree.budget
-  price = "Winning back a rank would take {points(total - price_of(carried))}."
+  price = "Winning back a rank would take {points(total - spending_of(carried))}."
   if total <= budget { return [price] }
   over = points(total - budget)
   [price, "That would put the build {over} over this season's budget of {budget.with_commas()}."]

@@ -8,36 +8,36 @@ pub spec fn is_a_raise(ranks: [Rank], build: Build, at: Int) -> Bool {
   0 <= at < ranks.size
     and covers(ranks, build.ranks)
     and ranks[at] > build.ranks[at]
-    and build.tree.allows_at_any_price(ranks)
+    and build.tree.allows_with_any_budget(ranks)
 }
 
 // Whether every way to get another rank of this skill would cost more than `points` in all.
 pub spec fn is_out_of_reach(build: Build, at: Int, points: Int) -> Bool {
   every ranks: List<Rank> {
-    if is_a_raise(ranks, build, at) { build.tree.price(ranks) > points }
+    if is_a_raise(ranks, build, at) { build.tree.spending(ranks) > points }
   }
 }
 
-// Whether this is the least that another rank of this skill would add to the build's price, or is
-// none if there's no way to get one.
-pub spec fn is_cheapest_raise(cost: Int?, build: Build, at: Int) -> Bool {
-  more = cost else return every ranks: List<Rank> { not is_a_raise(ranks, build, at) }
-  is_out_of_reach(build, at, build.price() + more - 1)
-    and not is_out_of_reach(build, at, build.price() + more)
+// Whether this is the least that another rank of this skill would add to the build's spending, or
+// is none if there's no way to get one.
+pub spec fn is_lowest_price(price: Int?, build: Build, at: Int) -> Bool {
+  more = price else return every ranks: List<Rank> { not is_a_raise(ranks, build, at) }
+  is_out_of_reach(build, at, build.spending() + more - 1)
+    and not is_out_of_reach(build, at, build.spending() + more)
 }
 
 // Gives the skill at this position the highest rank up to `wanted` that fits, if the whole build
 // may cost `points`. A rank only fits if those below it do, so they're bought one at a time.
 pub fn raise(build: Build, at: Size, wanted: Rank, points: Points) -> Build {
-  proved require at < build.ranks.size and build.price() <= points <= build.tree.budget
-  claim result.tree == build.tree and result.price() <= points
+  proved require at < build.ranks.size and build.spending() <= points <= build.tree.budget
+  claim result.tree == build.tree and result.spending() <= points
   claim covers(result.ranks, build.ranks) and result.ranks[at] <= max(build.ranks[at], wanted)
   claim result.ranks[at] >= wanted or is_out_of_reach(result, at, points)
   claim only_lifts_what_is_needed(result.ranks, build, at)
 
   var raised = copy build
   while raised.ranks[at] < wanted {
-    invariant raised.tree == build.tree and raised.price() <= points
+    invariant raised.tree == build.tree and raised.spending() <= points
     invariant covers(raised.ranks, build.ranks) and raised.ranks[at] <= max(build.ranks[at], wanted)
     invariant only_lifts_what_is_needed(raised.ranks, build, at)
 
@@ -49,11 +49,11 @@ pub fn raise(build: Build, at: Size, wanted: Rank, points: Points) -> Build {
   raised
 }
 
-// Returns the further cost of this skill's next rank and all that it lacks, or none if no number of
+// Returns the price of this skill's next rank and all that it lacks, or none if no number of
 // points would do.
-pub fn cost_of_next_rank(build: Build, at: Size) -> Int? {
+pub fn price_of_next_rank(build: Build, at: Size) -> Int? {
   proved require at < build.ranks.size
-  claim is_cheapest_raise(result, build, at)
+  claim is_lowest_price(result, build, at)
 
   ranks = try with_next_rank(build, at)
   build.tree.spent(ranks) - build.spent()
@@ -72,10 +72,10 @@ fn with_next_rank(build: Build, at: Size) -> List<Rank>? {
   // If there's any way to get that rank, this is the cheapest.
   claim every other: List<Rank> {
     if is_a_raise(other, build, at) {
-      result is some(ranks) and build.tree.price(ranks) <= build.tree.price(other)
+      result is some(ranks) and build.tree.spending(ranks) <= build.tree.spending(other)
     }
   } by {
-    if result is some(ranks) { build.tree.more_costs_more(other, ranks) }
+    if result is some(ranks) { build.tree.more_ranks_spend_more(other, ranks) }
   }
 
   if build.ranks[at] >= build.tree.skills[at].max_rank { return none }
@@ -146,7 +146,7 @@ pub proof fn an_open_rank_is_too_dear(build: Build, at: Int, points: Int) {
   require 0 <= at < build.ranks.size and is_out_of_reach(build, at, points)
   require build.tree.skills[at].allows(build.ranks[at] + 1, build.ranks[..at])
   require not build.has_later_rival(at)
-  claim build.price() + build.tree.skills[at].cost > points
+  claim build.spending() + build.tree.skills[at].cost > points
 
   ranks = build.ranks.with_item_at(at, build.ranks[at] + 1)
   prove is_a_raise(ranks, build, at)

@@ -8,7 +8,7 @@ import ./tree { Skill, Tree }
 pub fn report(migration: Migration, new_code: Str) -> Text {
   // **The totals that are shown add up, and the code that's shown is the new one.**
   claim result.bytes.ends_with(
-    closing_lines(migration.original.price(), migration.carried.price(), new_code)
+    closing_lines(migration.original.spending(), migration.carried.spending(), new_code)
   )
 
   // It lists the carried build's skills, and what became of each of the player's own.
@@ -29,7 +29,8 @@ pub fn report(migration: Migration, new_code: Str) -> Text {
 }
 
 fn closing(migration: Migration, new_code: Str) -> Text {
-  claim result == closing_lines(migration.original.price(), migration.carried.price(), new_code)
+  claim result
+    == closing_lines(migration.original.spending(), migration.carried.spending(), new_code)
 
   """
     Originally spent: {points(migration.original.spent())}
@@ -97,8 +98,8 @@ fn change(outcome: Outcome, carried: Build) -> Text {
     every obstacle in outcome.obstacles { result.contains(explain(obstacle)) }
   }
 
-  claim if is_news(outcome) and outcome.to_win_back is some(cost) {
-    every line in offer(cost, carried) { result.contains(line) }
+  claim if is_news(outcome) and outcome.price is some(price) {
+    every line in price_lines(price, carried) { result.contains(line) }
   }
 
   claim result.is_empty()
@@ -107,7 +108,7 @@ fn change(outcome: Outcome, carried: Build) -> Text {
 
   var notes = new_terms(outcome) + outcome.obstacles.map(obstacle => explain(obstacle))
   if outcome.had == 0 or notes.is_empty() { return "" }
-  if outcome.to_win_back is some(cost) { notes.append(offer(cost, carried)) }
+  if outcome.price is some(price) { notes.append(price_lines(price, carried)) }
 
   var text = "  {outcome.before.name}: {headline(outcome)}\n"
   for at, note in notes {
@@ -173,9 +174,9 @@ fn explain(obstacle: Obstacle) -> Text {
   }
 }
 
-fn offer(cost: Int, carried: Build) -> List<Text> {
+fn price_lines(price: Int, carried: Build) -> List<Text> {
   // **A price is followed by a warning just if paying it would break the budget.**
-  spec excess = carried.price() + cost - carried.tree.budget
+  spec excess = carried.spending() + price - carried.tree.budget
   claim result.size == if excess > 0 { 2 } else { 1 }
   claim if excess > 0 {
     result[1].bytes.starts_with("That would put the build " + in_points(excess))
@@ -183,9 +184,9 @@ fn offer(cost: Int, carried: Build) -> List<Text> {
 
   budget = carried.tree.budget
   room = budget - carried.spent()
-  var lines: List<Text> = ["Winning back a rank would take {points(cost)}."]
-  if cost > room {
-    over = points(cost - room)
+  var lines: List<Text> = ["Winning back a rank would take {points(price)}."]
+  if price > room {
+    over = points(price - room)
     lines.push(
       "That would put the build {over} over this season's budget of {budget.with_commas()}."
     )

@@ -13,7 +13,9 @@ pub type CannotKeep = not_in_build(Text) | removed(Text) | does_not_fit(Text)
 // `keep` names the skills that go first.
 pub fn restore(original: Build, tree: Tree, keep: [Text]) -> Build {
   claim if keep.is_empty() { succeeds }
-  claim if succeeds { result.tree == tree and result.price() <= original.price() }
+  claim if succeeds {
+    result.tree == tree and result.spending() <= original.spending()
+  }
 
   // Each named skill has a rank.
   claim every name in keep {
@@ -40,7 +42,7 @@ pub fn restore(original: Build, tree: Tree, keep: [Text]) -> Build {
   claim if succeeds {
     every at, skill in tree.skills {
       result.ranks[at] >= original.rank_of(skill.id)
-        or is_out_of_reach(result, at, min(original.price(), tree.budget))
+        or is_out_of_reach(result, at, min(original.spending(), tree.budget))
     }
   }
 
@@ -50,10 +52,10 @@ pub fn restore(original: Build, tree: Tree, keep: [Text]) -> Build {
         and result.ranks[at] < original.rank_of(skill.id)
         and skill.allows(result.ranks[at] + 1, result.ranks[..at])
         and not result.has_later_rival(at) {
-      result.price() + skill.cost > min(original.price(), tree.budget)
+      result.spending() + skill.cost > min(original.spending(), tree.budget)
     }
   } by {
-    an_open_rank_is_too_dear(result, at, min(original.price(), tree.budget))
+    an_open_rank_is_too_dear(result, at, min(original.spending(), tree.budget))
   }
 
   // A wrong name is reported even if it comes after a skill that can't be kept.
@@ -63,7 +65,7 @@ pub fn restore(original: Build, tree: Tree, keep: [Text]) -> Build {
   points = min(original.spent(), tree.budget)
   var build = Build(tree, List.filled(tree.skills.size, 0))
   for turn, id in ids {
-    invariant build.tree == tree and build.price() <= points
+    invariant build.tree == tree and build.spending() <= points
     invariant gains_are_needed(original, build)
     invariant every done in ids[..turn] { build.rank_of(done) > 0 }
 
@@ -78,7 +80,7 @@ pub fn restore(original: Build, tree: Tree, keep: [Text]) -> Build {
 
   // Skills that need nothing bought go first, so that winning one back never costs another a rank.
   for at, skill in tree.skills {
-    invariant build.tree == tree and build.price() <= points
+    invariant build.tree == tree and build.spending() <= points
     invariant gains_are_needed(original, build)
     invariant if follows_plain { is_start_of(plain, build, at) }
 
@@ -100,7 +102,7 @@ pub fn restore(original: Build, tree: Tree, keep: [Text]) -> Build {
 
   // One more pass is enough, since a rank that doesn't fit never does once the build has grown.
   for at, skill in tree.skills {
-    invariant build.tree == tree and build.price() <= points
+    invariant build.tree == tree and build.spending() <= points
     invariant gains_are_needed(original, build)
     invariant every id in ids { build.rank_of(id) > 0 }
     invariant every done in 0..at {

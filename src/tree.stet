@@ -1,6 +1,12 @@
 // A season's skill tree, and the rules about which ranks it allows. Here `ranks` has a rank for
 // each skill in the tree's order, as far as they've been chosen, with 0 for a skill that isn't
 // taken.
+//
+// Throughout the program, each amount of points has one name:
+// - A *cost* is what one rank of a skill takes.
+// - A build's *spending* is what all its ranks take. `spending` is the spec, and `spent` the code.
+// - The *budget* is the most that any build in a season may spend.
+// - A *price* is what winning back a lost rank would add to the spending.
 
 // A code picks its season out of this many. There's no season 0.
 pub const season_slots = 64
@@ -47,7 +53,7 @@ pub fn Tree.position_of(self, id: Str) -> Size? {
   @skills.find_where(skill => skill.id == id)
 }
 
-pub spec fn Tree.price(self, ranks: [Rank]) -> Int {
+pub spec fn Tree.spending(self, ranks: [Rank]) -> Int {
   range_list(0, min(ranks.size, @skills.size)).sum(at => ranks[at] * @skills[at].cost)
 }
 
@@ -55,12 +61,12 @@ pub spec fn Tree.price(self, ranks: [Rank]) -> Int {
 // the budget covers them all.
 pub spec fn Tree.allows(self, ranks: [Rank]) -> Bool {
   ranks.size <= @skills.size
-    and @price(ranks) <= @budget
+    and @spending(ranks) <= @budget
     and every at in 0..ranks.size { @skills[at].allows(ranks[at], ranks[..at]) }
 }
 
 // Whether these ranks would be a whole build, given an unlimited budget.
-pub spec fn Tree.allows_at_any_price(self, ranks: [Rank]) -> Bool {
+pub spec fn Tree.allows_with_any_budget(self, ranks: [Rank]) -> Bool {
   ranks.size == @skills.size
     and every at in 0..ranks.size { @skills[at].allows(ranks[at], ranks[..at]) }
 }
@@ -95,7 +101,7 @@ pub spec fn Skill.is_open(self, earlier: [Rank]) -> Bool {
 // The ranks needn't be allowed, so this may be far over the budget.
 pub fn Tree.spent(self, ranks: [Rank]) -> Int {
   proved require ranks.size <= @skills.size
-  claim result == @price(ranks)
+  claim result == @spending(ranks)
 
   var total = 0
   for at, rank in ranks {
@@ -120,18 +126,18 @@ pub spec fn Tree.ceiling(self, earlier: [Rank], allowance: Int) -> Int {
 
   skill = @skills.get(earlier.size) else return 0
   if not skill.is_open(earlier) { return 0 }
-  min(skill.max_rank, max(allowance - @price(earlier), 0) / skill.cost)
+  min(skill.max_rank, max(allowance - @spending(earlier), 0) / skill.cost)
 }
 
-// Returns the highest rank that the next skill can have, if the whole build may cost `allowance`.
+// Returns the highest rank that the next skill can have, if the whole build may spend `allowance`.
 pub fn Tree.highest_rank(self, earlier: [Rank], allowance: Points) -> Rank {
   proved require earlier.size < @skills.size and @allows(earlier)
-  proved require @price(earlier) <= allowance
+  proved require @spending(earlier) <= allowance
   claim result == @ceiling(earlier, allowance)
   claim every rank: Rank {
     (rank <= result)
       == (@skills[earlier.size].allows(rank, earlier)
-        and @price(earlier) + rank * @skills[earlier.size].cost <= allowance)
+        and @spending(earlier) + rank * @skills[earlier.size].cost <= allowance)
   }
 
   skill = @skills[earlier.size]
@@ -143,17 +149,17 @@ pub fn Tree.highest_rank(self, earlier: [Rank], allowance: Points) -> Rank {
 // Ranks are allowed exactly when the earlier ones are, and the last is one of those left open.
 pub proof fn Tree.allows_one_more(self, earlier: [Rank], rank: Rank) {
   require earlier.size < @skills.size
-  claim @price(earlier + [rank]) == @price(earlier) + rank * @skills[earlier.size].cost
+  claim @spending(earlier + [rank]) == @spending(earlier) + rank * @skills[earlier.size].cost
   claim @allows(earlier + [rank]) == (@allows(earlier) and rank <= @ceiling(earlier, @budget))
 }
 
-// The start of an allowed build is allowed too, and costs no more.
+// The start of an allowed build is allowed too, and spends no more.
 pub proof fn Tree.allows_start(self, ranks: [Rank], size: Int) {
   require @allows(ranks), 0 <= size <= ranks.size
-  claim @allows(ranks[..size]) and @price(ranks[..size]) <= @price(ranks)
+  claim @allows(ranks[..size]) and @spending(ranks[..size]) <= @spending(ranks)
 }
 
-pub proof fn Tree.more_costs_more(self, higher: [Rank], lower: [Rank]) {
+pub proof fn Tree.more_ranks_spend_more(self, higher: [Rank], lower: [Rank]) {
   require covers(higher, lower)
-  claim @price(higher) >= @price(lower)
+  claim @spending(higher) >= @spending(lower)
 }
