@@ -14,6 +14,18 @@ pub fn Build.new(take tree: Tree, take ranks: List<Rank>) -> Build {
 pub spec fn Build.spending(self) -> Int { @tree.spending(@ranks) }
 pub fn Build.spent(self) -> Points { @tree.spent(@ranks) }
 
+// The most that the original build may spend once it's carried into this tree. Points that the
+// player hadn't spent stay out of it.
+pub spec fn allowance_of(original: Build, tree: Tree) -> Int {
+  min(original.spending(), tree.budget)
+}
+
+pub fn Build.allowance_in(self, tree: Tree) -> Points {
+  claim result == allowance_of(self, tree)
+
+  min(@spent(), tree.budget)
+}
+
 // This is 0 for a skill that the tree doesn't have.
 pub fn Build.rank_of(self, id: Str) -> Rank {
   claim every at, skill in @tree.skills {

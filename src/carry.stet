@@ -1,5 +1,5 @@
 // Carries a build into another season's tree.
-import ./build { Build }
+import ./build { Build, allowance_of }
 import ./tree { Rank, Tree }
 
 // Goes through the new tree in order, and keeps as much of each skill as its rules and the
@@ -21,7 +21,7 @@ pub fn carry(original: Build, tree: Tree) -> Build {
   // A rank is only lost if it can't be kept beside the skills before it.
   claim every at, skill in tree.skills {
     if result.ranks[at] < original.rank_of(skill.id) {
-      result.ranks[at] == tree.ceiling(result.ranks[..at], min(original.spending(), tree.budget))
+      result.ranks[at] == tree.ceiling(result.ranks[..at], allowance_of(original, tree))
     }
   }
 
@@ -29,26 +29,25 @@ pub fn carry(original: Build, tree: Tree) -> Build {
   claim every at, skill in tree.skills {
     if result.ranks[at] < original.rank_of(skill.id)
         and skill.allows(result.ranks[at] + 1, result.ranks[..at]) {
-      result.spending() + skill.cost > min(original.spending(), tree.budget)
+      result.spending() + skill.cost > allowance_of(original, tree)
     }
   }
 
   // A build that's already in this tree loses nothing.
   claim if tree == original.tree { result == original }
 
-  // Points that the player hadn't spent stay out of this.
-  points = min(original.spent(), tree.budget)
+  allowance = original.allowance_in(tree)
   var ranks = List<Rank>()
   for at, skill in tree.skills {
-    invariant ranks.size == at and tree.allows(ranks) and tree.spending(ranks) <= points
+    invariant ranks.size == at and tree.allows(ranks) and tree.spending(ranks) <= allowance
     invariant every done in 0..at {
       ranks[done]
-        == min(original.rank_of(tree.skills[done].id), tree.ceiling(ranks[..done], points))
+        == min(original.rank_of(tree.skills[done].id), tree.ceiling(ranks[..done], allowance))
     }
 
     invariant if tree == original.tree { ranks == original.ranks[..at] }
 
-    rank = min(original.rank_of(skill.id), tree.highest_rank(ranks, points))
+    rank = min(original.rank_of(skill.id), tree.highest_rank(ranks, allowance))
     prove if tree == original.tree { rank == original.ranks[at] } by {
       tree.allows_start(original.ranks, at + 1)
       tree.allows_one_more(ranks, original.ranks[at])

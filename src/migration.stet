@@ -1,5 +1,5 @@
 // A build before and after it's carried over, with what became of each skill, and why.
-import ./build { Build }
+import ./build { Build, allowance_of }
 import ./carry { carry }
 import ./purchases { Purchase, points_bought, purchases }
 import ./raise { price_of_next_rank, is_lowest_price }
@@ -22,7 +22,7 @@ pub fn Plan.apply(self, original: Build, tree: Tree) -> Build {
       if result.ranks[at] < original.rank_of(skill.id)
           and skill.allows(result.ranks[at] + 1, result.ranks[..at])
           and later_rivals(result, at, self).is_empty() {
-        result.spending() + skill.cost > min(original.spending(), tree.budget)
+        result.spending() + skill.cost > allowance_of(original, tree)
       }
     }
   }
@@ -144,7 +144,7 @@ pub type Migration {
   claim every outcome in @outcomes {
     if outcome.obstacles.has(:out_of_points) {
       outcome.after is some(skill)
-        and @carried.spending() + skill.cost > min(@original.spending(), @carried.tree.budget)
+        and @carried.spending() + skill.cost > allowance_of(@original, @carried.tree)
     }
   }
 

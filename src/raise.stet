@@ -11,10 +11,10 @@ pub spec fn is_a_raise(ranks: [Rank], build: Build, at: Int) -> Bool {
     and build.tree.allows_with_any_budget(ranks)
 }
 
-// Whether every way to get another rank of this skill would cost more than `points` in all.
-pub spec fn is_out_of_reach(build: Build, at: Int, points: Int) -> Bool {
+// Whether every way to get another rank of this skill would spend more than `allowance` in all.
+pub spec fn is_out_of_reach(build: Build, at: Int, allowance: Int) -> Bool {
   every ranks: List<Rank> {
-    if is_a_raise(ranks, build, at) { build.tree.spending(ranks) > points }
+    if is_a_raise(ranks, build, at) { build.tree.spending(ranks) > allowance }
   }
 }
 
@@ -27,22 +27,22 @@ pub spec fn is_lowest_price(price: Int?, build: Build, at: Int) -> Bool {
 }
 
 // Gives the skill at this position the highest rank up to `wanted` that fits, if the whole build
-// may cost `points`. A rank only fits if those below it do, so they're bought one at a time.
-pub fn raise(build: Build, at: Size, wanted: Rank, points: Points) -> Build {
-  proved require at < build.ranks.size and build.spending() <= points <= build.tree.budget
-  claim result.tree == build.tree and result.spending() <= points
+// may spend `allowance`. A rank only fits if those below it do, so they're bought one at a time.
+pub fn raise(build: Build, at: Size, wanted: Rank, allowance: Points) -> Build {
+  proved require at < build.ranks.size and build.spending() <= allowance <= build.tree.budget
+  claim result.tree == build.tree and result.spending() <= allowance
   claim covers(result.ranks, build.ranks) and result.ranks[at] <= max(build.ranks[at], wanted)
-  claim result.ranks[at] >= wanted or is_out_of_reach(result, at, points)
+  claim result.ranks[at] >= wanted or is_out_of_reach(result, at, allowance)
   claim only_lifts_what_is_needed(result.ranks, build, at)
 
   var raised = copy build
   while raised.ranks[at] < wanted {
-    invariant raised.tree == build.tree and raised.spending() <= points
+    invariant raised.tree == build.tree and raised.spending() <= allowance
     invariant covers(raised.ranks, build.ranks) and raised.ranks[at] <= max(build.ranks[at], wanted)
     invariant only_lifts_what_is_needed(raised.ranks, build, at)
 
     ranks = with_next_rank(raised, at) else break
-    if build.tree.spent(ranks) > points { break }
+    if build.tree.spent(ranks) > allowance { break }
     raised = Build(build.tree, ranks)
   }
 
@@ -142,11 +142,11 @@ spec fn has_prerequisites_from(first: Int, ranks: [Rank], build: Build) -> Bool 
 }
 
 // If no rule stops a rank that's out of reach, then the points can't buy it even by itself.
-pub proof fn an_open_rank_is_too_dear(build: Build, at: Int, points: Int) {
-  require 0 <= at < build.ranks.size and is_out_of_reach(build, at, points)
+pub proof fn an_open_rank_is_too_dear(build: Build, at: Int, allowance: Int) {
+  require 0 <= at < build.ranks.size and is_out_of_reach(build, at, allowance)
   require build.tree.skills[at].allows(build.ranks[at] + 1, build.ranks[..at])
   require not build.has_later_rival(at)
-  claim build.spending() + build.tree.skills[at].cost > points
+  claim build.spending() + build.tree.skills[at].cost > allowance
 
   ranks = build.ranks.with_item_at(at, build.ranks[at] + 1)
   prove is_a_raise(ranks, build, at)

@@ -19,8 +19,8 @@ const sample = Tree {
   ],
 }
 
-fn raised(ranks: List<Rank>, at: Size, wanted: Rank, points: Points) -> List<Rank> {
-  raise(Build(sample, ranks), at, wanted, points).ranks
+fn raised(ranks: List<Rank>, at: Size, wanted: Rank, allowance: Points) -> List<Rank> {
+  raise(Build(sample, ranks), at, wanted, allowance).ranks
 }
 
 test "prerequisites, and theirs, are lifted just as far as needed" {

@@ -1,7 +1,7 @@
 // Carries a build into another season's tree, and spends its refund on winning lost skills back.
 part proofs/restore
 
-import ./build { Build }
+import ./build { Build, allowance_of }
 import ./carry { carry }
 import ./names { id_named }
 import ./raise { an_open_rank_is_too_dear, is_a_raise, is_out_of_reach, raise }
@@ -42,7 +42,7 @@ pub fn restore(original: Build, tree: Tree, keep: [Text]) -> Build {
   claim if succeeds {
     every at, skill in tree.skills {
       result.ranks[at] >= original.rank_of(skill.id)
-        or is_out_of_reach(result, at, min(original.spending(), tree.budget))
+        or is_out_of_reach(result, at, allowance_of(original, tree))
     }
   }
 
@@ -52,25 +52,24 @@ pub fn restore(original: Build, tree: Tree, keep: [Text]) -> Build {
         and result.ranks[at] < original.rank_of(skill.id)
         and skill.allows(result.ranks[at] + 1, result.ranks[..at])
         and not result.has_later_rival(at) {
-      result.spending() + skill.cost > min(original.spending(), tree.budget)
+      result.spending() + skill.cost > allowance_of(original, tree)
     }
   } by {
-    an_open_rank_is_too_dear(result, at, min(original.spending(), tree.budget))
+    an_open_rank_is_too_dear(result, at, allowance_of(original, tree))
   }
 
   // A wrong name is reported even if it comes after a skill that can't be kept.
   ids = keep.map(name => id_named(name, original, tree) else fail CannotKeep.not_in_build(name))
 
-  // Points that the player hadn't spent stay out of this.
-  points = min(original.spent(), tree.budget)
+  allowance = original.allowance_in(tree)
   var build = Build(tree, List.filled(tree.skills.size, 0))
   for turn, id in ids {
-    invariant build.tree == tree and build.spending() <= points
+    invariant build.tree == tree and build.spending() <= allowance
     invariant gains_are_needed(original, build)
     invariant every done in ids[..turn] { build.rank_of(done) > 0 }
 
     at = tree.position_of(id) else fail CannotKeep.removed(keep[turn])
-    build = raise(build, at, original.rank_of(id), points)
+    build = raise(build, at, original.rank_of(id), allowance)
     if build.ranks[at] == 0 { fail CannotKeep.does_not_fit(keep[turn]) }
   }
 
@@ -80,37 +79,40 @@ pub fn restore(original: Build, tree: Tree, keep: [Text]) -> Build {
 
   // Skills that need nothing bought go first, so that winning one back never costs another a rank.
   for at, skill in tree.skills {
-    invariant build.tree == tree and build.spending() <= points
+    invariant build.tree == tree and build.spending() <= allowance
     invariant gains_are_needed(original, build)
     invariant if follows_plain { is_start_of(plain, build, at) }
 
     spec before = build
-    if build.has_prerequisites(at) { build = raise(build, at, original.rank_of(skill.id), points) }
+    if build.has_prerequisites(at) {
+      build = raise(build, at, original.rank_of(skill.id), allowance)
+    }
+
     prove if follows_plain {
       build.ranks == before.ranks.with_item_at(at, build.ranks[at])
     }
 
     prove if follows_plain { build.ranks[..at] == plain.ranks[..at] }
     prove if follows_plain { build.ranks[at] <= plain.ranks[at] } by {
-      within_the_ceiling(build, at, points)
+      within_the_ceiling(build, at, allowance)
     }
 
     prove if follows_plain { build.ranks[at] >= plain.ranks[at] } by {
-      in_reach_of_a_start(plain, build, at, points)
+      in_reach_of_a_start(plain, build, at, allowance)
     }
   }
 
   // One more pass is enough, since a rank that doesn't fit never does once the build has grown.
   for at, skill in tree.skills {
-    invariant build.tree == tree and build.spending() <= points
+    invariant build.tree == tree and build.spending() <= allowance
     invariant gains_are_needed(original, build)
     invariant every id in ids { build.rank_of(id) > 0 }
     invariant every done in 0..at {
       build.ranks[done] >= original.rank_of(tree.skills[done].id)
-        or is_out_of_reach(build, done, points)
+        or is_out_of_reach(build, done, allowance)
     }
 
-    build = raise(build, at, original.rank_of(skill.id), points)
+    build = raise(build, at, original.rank_of(skill.id), allowance)
   }
 
   build

@@ -6,6 +6,8 @@
 // - A *cost* is what one rank of a skill takes.
 // - A build's *spending* is what all its ranks take. `spending` is the spec, and `spent` the code.
 // - The *budget* is the most that any build in a season may spend.
+// - An *allowance* is the most that one build may spend. For a build that's being carried over,
+//   it's the lesser of the original spending and the budget.
 // - A *price* is what winning back a lost rank would add to the spending.
 
 // A code picks its season out of this many. There's no season 0.

@@ -29,21 +29,21 @@ spec fn is_start_of(whole: Build, start: Build, size: Int) -> Bool {
   }
 }
 
-proof fn within_the_ceiling(build: Build, at: Int, points: Int) {
-  require 0 <= at < build.ranks.size and build.spending() <= points
-  claim build.ranks[at] <= build.tree.ceiling(build.ranks[..at], points)
+proof fn within_the_ceiling(build: Build, at: Int, allowance: Int) {
+  require 0 <= at < build.ranks.size and build.spending() <= allowance
+  claim build.ranks[at] <= build.tree.ceiling(build.ranks[..at], allowance)
 
   build.tree.allows_one_more(build.ranks[..at], build.ranks[at])
 }
 
 // A build that follows an affordable one as far as this skill, and stops there, can afford that
 // one's rank.
-proof fn in_reach_of_a_start(whole: Build, start: Build, at: Int, points: Int) {
-  require start.tree == whole.tree and 0 <= at < whole.ranks.size and whole.spending() <= points
+proof fn in_reach_of_a_start(whole: Build, start: Build, at: Int, allowance: Int) {
+  require start.tree == whole.tree and 0 <= at < whole.ranks.size and whole.spending() <= allowance
   require start.ranks[..at] == whole.ranks[..at]
   require every later in at + 1..start.ranks.size { start.ranks[later] == 0 }
   claim start.ranks[at] >= whole.ranks[at]
-    or (start.has_prerequisites(at) and not is_out_of_reach(start, at, points))
+    or (start.has_prerequisites(at) and not is_out_of_reach(start, at, allowance))
 
   if start.ranks[at] >= whole.ranks[at] { return }
 
