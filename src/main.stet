@@ -10,8 +10,9 @@ import ./build { Build }
 import ./codes { NotABuild, code_of }
 import ./cross_check { Disagreement, confirm }
 import ./digits { Misspelling }
-import ./migration { Migration, Plan }
+import ./migration { Migration }
 import ./pasted { DoubtfulGap, accept, plain }
+import ./plan { Plan }
 import ./report { report }
 import ./restore { CannotKeep }
 import ./seasons { Seasons, released }

@@ -1,7 +1,8 @@
 // The text that a player reads.
 import unicode
 import ./build { Build }
-import ./migration { Migration, Obstacle, Outcome }
+import ./migration { Migration, Outcome }
+import ./obstacles { Obstacle }
 import ./purchases { Purchase }
 import ./tree { Skill, Tree }
 
