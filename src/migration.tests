@@ -1,5 +1,6 @@
 import random
 import ./helpers { build_in, random_build, random_tree, season_4 }
+import ./obstacles { Obstacle }
 import ./tree { Prerequisite }
 
 // What becomes of the last of these skills in season 4.

@@ -1,8 +1,9 @@
 // The text that a player reads.
 import unicode
 import ./build { Build }
-import ./migration { Migration, Outcome }
+import ./migration { Migration }
 import ./obstacles { Obstacle }
+import ./outcomes { Outcome }
 import ./purchases { Purchase }
 import ./tree { Skill, Tree }
 
