@@ -46,6 +46,11 @@ pub type Migration {
   // The price of winning a rank back is the least that would do it, and is given if any would.
   claim every outcome in @outcomes { outcome.has_its_price(@carried, @plan) }
 
+  // **A price has an overrun just if paying it would break the budget.**
+  claim every outcome in @outcomes {
+    if outcome.price is some(price) { price.has_its_overrun(@carried) }
+  }
+
   // The points are only blamed if those that are left can't buy one more rank.
   claim every outcome in @outcomes {
     if outcome.obstacles.has(:out_of_points) {

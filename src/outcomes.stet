@@ -2,7 +2,7 @@
 import ./build { Build }
 import ./obstacles { Obstacle, obstacles }
 import ./plan { Plan }
-import ./raise { is_lowest_price, price_of_next_rank }
+import ./prices { Price, is_lowest_price, price_of_next_rank }
 import ./tree { Rank, Skill }
 
 // What one skill's ranks can cost, either way.
@@ -15,7 +15,7 @@ pub data Outcome {
   kept: Rank,      // Any ranks above `had` are a purchase, and aren't counted here.
   refund: Refund,  // This is negative if what's kept has become dearer.
   obstacles: List<Obstacle>,
-  price: Int?,  // What winning back rank 1 would take, with the prerequisites that it lacks.
+  price: Price?,  // What it would take to win back rank 1.
 }
 
 // Whether this has the carried build's skill and rank, up to the original rank, and refunds what's
@@ -66,6 +66,7 @@ pub fn outcome_of(before: Skill, had: Rank, carried: Build, plan: Plan) -> Outco
   claim result.obstacles.is_empty() == (result.kept >= had)
   claim result.has_its_reasons(carried, plan)
   claim result.has_its_price(carried, plan)
+  claim if result.price is some(price) { price.has_its_overrun(carried) }
 
   paid = had * before.cost
   at = carried.tree.position_of(before.id) else return Outcome {

@@ -18,14 +18,6 @@ pub spec fn is_out_of_reach(build: Build, at: Int, allowance: Int) -> Bool {
   }
 }
 
-// Whether this is the least that another rank of this skill would add to the build's spending, or
-// is none if there's no way to get one.
-pub spec fn is_lowest_price(price: Int?, build: Build, at: Int) -> Bool {
-  more = price else return every ranks: List<Rank> { not is_a_raise(ranks, build, at) }
-  is_out_of_reach(build, at, build.spending() + more - 1)
-    and not is_out_of_reach(build, at, build.spending() + more)
-}
-
 // Gives the skill at this position the highest rank up to `wanted` that fits, if the whole build
 // may spend `allowance`. A rank only fits if those below it do, so they're bought one at a time.
 pub fn raise(build: Build, at: Size, wanted: Rank, allowance: Points) -> Build {
@@ -49,19 +41,9 @@ pub fn raise(build: Build, at: Size, wanted: Rank, allowance: Points) -> Build {
   raised
 }
 
-// Returns the price of this skill's next rank and all that it lacks, or none if no number of
-// points would do.
-pub fn price_of_next_rank(build: Build, at: Size) -> Int? {
-  proved require at < build.ranks.size
-  claim is_lowest_price(result, build, at)
-
-  ranks = try with_next_rank(build, at)
-  build.tree.spent(ranks) - build.spent()
-}
-
 // Returns the build's ranks with one more of this skill, and all that it lacks, whatever they cost.
 // That's none if a cap or a rival rules any of them out.
-fn with_next_rank(build: Build, at: Size) -> List<Rank>? {
+pub fn with_next_rank(build: Build, at: Size) -> List<Rank>? {
   proved require at < build.ranks.size
   claim if result is some(ranks) {
     is_a_raise(ranks, build, at)

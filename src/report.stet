@@ -4,6 +4,7 @@ import ./build { Build }
 import ./migration { Migration }
 import ./obstacles { Obstacle }
 import ./outcomes { Outcome }
+import ./prices { Price }
 import ./purchases { Purchase }
 import ./tree { Skill, Tree }
 
@@ -15,14 +16,14 @@ pub fn report(migration: Migration, new_code: Str) -> Text {
 
   // It lists the carried build's skills, and what became of each of the player's own.
   claim result.contains(unicode.format_table(skill_rows(migration.carried), []))
-  claim result.contains(changes(migration.outcomes, migration.carried))
+  claim result.contains(changes(migration.outcomes))
   claim if migration.plan is :restore(_) { result.contains(receipt(migration.bought)) }
 
   (original, carried) = (migration.original, migration.carried)
   var sections: List<Text> = [
     "From {title(original.tree)}\nInto {title(carried.tree)}\n",
     section("Surviving skills", unicode.format_table(skill_rows(carried), [])),
-    section("Changes", changes(migration.outcomes, carried)),
+    section("Changes", changes(migration.outcomes)),
   ]
 
   if migration.plan is :restore(_) { sections.push(section("Bought", receipt(migration.bought))) }
@@ -88,20 +89,20 @@ spec fn is_row_for(row: [Text], skill: Skill, rank: Int) -> Bool {
     and row[2] == in_points(rank * skill.cost)
 }
 
-fn changes(outcomes: [Outcome], carried: Build) -> Text {
-  claim every outcome in outcomes { result.contains(change(outcome, carried)) }
+fn changes(outcomes: [Outcome]) -> Text {
+  claim every outcome in outcomes { result.contains(change(outcome)) }
 
-  outcomes.map(outcome => change(outcome, carried)).join("")
+  outcomes.map(outcome => change(outcome)).join("")
 }
 
 // This is empty for a skill that wasn't taken, or that's just as it was.
-fn change(outcome: Outcome, carried: Build) -> Text {
+fn change(outcome: Outcome) -> Text {
   claim if outcome.had > 0 {
     every obstacle in outcome.obstacles { result.contains(explain(obstacle)) }
   }
 
   claim if is_news(outcome) and outcome.price is some(price) {
-    every line in price_lines(price, carried) { result.contains(line) }
+    every line in price_lines(price) { result.contains(line) }
   }
 
   claim result.is_empty()
@@ -110,7 +111,7 @@ fn change(outcome: Outcome, carried: Build) -> Text {
 
   var notes = new_terms(outcome) + outcome.obstacles.map(obstacle => explain(obstacle))
   if outcome.had == 0 or notes.is_empty() { return "" }
-  if outcome.price is some(price) { notes.append(price_lines(price, carried)) }
+  if outcome.price is some(price) { notes.append(price_lines(price)) }
 
   var text = "  {outcome.before.name}: {headline(outcome)}\n"
   for at, note in notes {
@@ -176,22 +177,17 @@ fn explain(obstacle: Obstacle) -> Text {
   }
 }
 
-fn price_lines(price: Int, carried: Build) -> List<Text> {
-  // **A price is followed by a warning just if paying it would break the budget.**
-  spec excess = carried.spending() + price - carried.tree.budget
-  claim result.size == if excess > 0 { 2 } else { 1 }
-  claim if excess > 0 {
-    result[1].bytes.starts_with("That would put the build " + in_points(excess))
+fn price_lines(price: Price) -> List<Text> {
+  // **A price is followed by a warning just if it has an overrun.**
+  claim result.size == if price.overrun is none { 1 } else { 2 }
+  claim if price.overrun is some(overrun) {
+    result[1].bytes.starts_with("That would put the build " + in_points(overrun.points))
   }
 
-  budget = carried.tree.budget
-  room = budget - carried.spent()
-  var lines: List<Text> = ["Winning back a rank would take {points(price)}."]
-  if price > room {
-    over = points(price - room)
-    lines.push(
-      "That would put the build {over} over this season's budget of {budget.with_commas()}."
-    )
+  var lines: List<Text> = ["Winning back a rank would take {points(price.points)}."]
+  if price.overrun is some(overrun) {
+    (over, budget) = (points(overrun.points), overrun.budget.with_commas())
+    lines.push("That would put the build {over} over this season's budget of {budget}.")
   }
 
   lines
