@@ -40,6 +40,8 @@ pub fn carry(original: Build, tree: Tree) -> Build {
   var ranks = List<Rank>()
   for at, skill in tree.skills {
     invariant ranks.size == at and tree.allows(ranks) and tree.spending(ranks) <= allowance
+
+    // Each skill so far has its original rank, or else the highest that was open to it.
     invariant every done in 0..at {
       ranks[done]
         == min(original.rank_of(tree.skills[done].id), tree.ceiling(ranks[..done], allowance))

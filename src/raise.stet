@@ -81,8 +81,11 @@ fn lifted(build: Build, at: Size, rank: Rank) -> List<Rank> {
 
   // A skill only needs earlier ones, so its rank is settled by the time that this reaches it.
   for position, skill in reverse build.tree.skills {
+    // Nothing is lowered, and only skills before `at` are lifted.
     invariant covers(ranks, build.ranks) and ranks[at] == rank
     invariant every later in at + 1..ranks.size { ranks[later] == build.ranks[later] }
+
+    // Any other way to get this rank lifts at least as much.
     invariant every other: List<Rank> {
       if is_a_raise(other, build, at) and other[at] >= rank { covers(other, ranks) }
     }

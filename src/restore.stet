@@ -83,13 +83,8 @@ pub fn restore(original: Build, tree: Tree, keep: [Text]) -> Build {
     invariant gains_are_needed(original, build)
     invariant if follows_plain { is_start_of(plain, build, at) }
 
-    spec before = build
     if build.has_prerequisites(at) {
       build = raise(build, at, original.rank_of(skill.id), allowance)
-    }
-
-    prove if follows_plain {
-      build.ranks == before.ranks.with_item_at(at, build.ranks[at])
     }
 
     prove if follows_plain { build.ranks[..at] == plain.ranks[..at] }
@@ -106,7 +101,6 @@ pub fn restore(original: Build, tree: Tree, keep: [Text]) -> Build {
   for at, skill in tree.skills {
     invariant build.tree == tree and build.spending() <= allowance
     invariant gains_are_needed(original, build)
-    invariant every id in ids { build.rank_of(id) > 0 }
     invariant every done in 0..at {
       build.ranks[done] >= original.rank_of(tree.skills[done].id)
         or is_out_of_reach(build, done, allowance)

@@ -81,7 +81,6 @@ proof fn a_replacement_is_noticed(good: [u8], mistyped: [u8], at: Int, typo: u8)
   plain_in_parts(good, before, [good[at]], after)
   plain_in_parts(mistyped, before, [typo], after)
   if plain(mistyped) == plain(good) { return }
-  prove plain(mistyped) == plain(good).with_item_at(plain(before).size, capital(typo))
   digits.one_typo_changes_the_checksum(plain(good), plain(before).size, capital(typo))
 }
 
