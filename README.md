@@ -33,8 +33,8 @@ a code:
 
 ## Pasting a code
 A code can be in any case, and spaces and plain dashes in it are skipped. So `tmp/main dbvy-vpc9-y6q9-me` and
-`tmp/main "5hm4 yr "` get the same reports as the two codes above. The new code is always in capitals, with
-nothing between them.
+`tmp/main "5hm4 yr "` get the same reports as the two codes above. The rest has to be the digits 2 to 9,
+and letters other than I, L and O. The new code is always in capitals, with nothing between them.
 
 A space or a dash could also be a typo for a character. So a code is refused if a code's character in place of
 any one of them, even at either end, would give a valid code of any known season. `5HM-4YR` is refused, since it
@@ -124,11 +124,11 @@ finish without a crash.
   negative. The report ends with those totals and the new code.
 - **Nothing is lost needlessly.** Without options, no rank is gained, and one is only lost if it can't be kept
   beside the skills before it. `--restore` alone keeps at least those ranks. With either option, no lost rank
-  could still be won back from the refund within the budget, and a rank is only gained if a surviving skill
-  needs it.
-- **Every loss is explained.** The program finds each reason for a loss, and no false one. It works out each
-  skill's refund, each purchase and each lowest price correctly, and warns of just the prices that would break
-  the budget.
+  could still be won back from the refund within the budget, and a rank is only gained if one of the player's
+  surviving skills needs it, directly or through other prerequisites.
+- **Every loss is explained.** The program finds each reason for a loss, and no false one. It correctly works out
+  each skill's refund, the ranks and points that were bought, each lowest price, and how far over the budget a
+  price would go.
 - **There's no report unless the old module agrees** about both codes. An accepted code always gets one, unless
   the old module fails or disagrees, a NAME is refused or the report can't be written.
 
